@@ -1,0 +1,2 @@
+# infinitesimal
+An ordered number type with infinitely small and infinitely large parts, as a Stet package.
