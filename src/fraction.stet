@@ -1,0 +1,122 @@
+// Exact fractions of any size, which are the coefficients and the exponents of terms.
+
+import big { Integer }
+import ./problem { Problem }
+
+// A fraction is kept in lowest terms, so `==` compares values.
+pub type Fraction { top: Integer, bottom: Integer }
+  claim @bottom.value() > 0
+
+Fraction is Equal
+
+// The numerator and the denominator, for claims.
+pub spec fn Fraction.p(self) -> Int { @top.value() }
+pub spec fn Fraction.q(self) -> Int { @bottom.value() }
+
+// Whether the fraction has the value p/q.
+pub spec fn Fraction.is_ratio(self, p: Int, q: Int) -> Bool { @p() * q == p * @q() }
+
+pub spec fn Fraction.below(self, other: Fraction) -> Bool { @p() * other.q() < other.p() * @q() }
+
+// Write `Fraction(3)` or `Fraction(1, 3)`. If the denominator could be zero, use `div`.
+pub fn Fraction.new(numerator: Int, denominator: Int = 1) -> Fraction {
+  require denominator != 0
+  claim result.is_ratio(numerator, denominator)
+
+  reduced(Integer.from_int(numerator), Integer.from_int(denominator))
+}
+
+pub fn Fraction.from_integer(integer: Integer) -> Fraction {
+  claim result.is_ratio(integer.value(), 1)
+
+  Fraction { top: integer, bottom: Integer.from_int(1) }
+}
+
+pub fn Fraction.numerator(self) -> Integer { @top }
+
+// The denominator is always positive.
+pub fn Fraction.denominator(self) -> Integer { @bottom }
+
+// Returns the nearest float, or none if the fraction is too large for one.
+pub fn Fraction.to_float(self) -> F64? { @top.divide_to_float(@bottom) }
+
+// Returns -1, 0 or 1.
+pub fn Fraction.sign(self) -> Int {
+  claim result == if @p() < 0 { -1 } else if @p() == 0 { 0 } else { 1 }
+
+  @top.sign()
+}
+
+pub fn Fraction.is_zero(self) -> Bool {
+  claim result == (@p() == 0)
+
+  @sign() == 0
+}
+
+pub fn Fraction.is_whole(self) -> Bool { @bottom.to_int() == 1 }
+
+// Returns -1, 0 or 1, as this fraction is less than, equal to or greater than the other.
+pub fn Fraction.compare(self, other: Fraction) -> Int {
+  claim result == if @below(other) { -1 } else if other.below(self) { 1 } else { 0 }
+
+  @top.mul(other.bottom).compare(other.top.mul(@bottom))
+}
+
+pub fn Fraction.neg(self) -> Fraction {
+  claim result.p() == -@p() and result.q() == @q()
+
+  Fraction { top: @top.neg(), bottom: @bottom }
+}
+
+pub fn Fraction.abs(self) -> Fraction {
+  if @sign() < 0 { @neg() } else { self }
+}
+
+pub fn Fraction.add(self, other: Fraction) -> Fraction {
+  claim result.is_ratio(@p() * other.q() + other.p() * @q(), @q() * other.q())
+
+  reduced(@top.mul(other.bottom).add(other.top.mul(@bottom)), @bottom.mul(other.bottom))
+}
+
+pub fn Fraction.sub(self, other: Fraction) -> Fraction {
+  claim result.is_ratio(@p() * other.q() - other.p() * @q(), @q() * other.q())
+
+  @add(other.neg())
+}
+
+pub fn Fraction.mul(self, other: Fraction) -> Fraction {
+  claim result.is_ratio(@p() * other.p(), @q() * other.q())
+
+  reduced(@top.mul(other.top), @bottom.mul(other.bottom))
+}
+
+pub fn Fraction.div(self, other: Fraction) -> Fraction fails Problem {
+  claim fails == (other.p() == 0)
+  claim if succeeds { result.is_ratio(@p() * other.q(), @q() * other.p()) }
+
+  if other.is_zero() { fail :division_by_zero }
+  reduced(@top.mul(other.bottom), @bottom.mul(other.top))
+}
+
+pub Fraction is Shown {
+  fn text(self) -> Text {
+    if @is_whole() { "{@top}" } else { "{@top}/{@bottom}" }
+  }
+}
+
+fn reduced(top: Integer, bottom: Integer) -> Fraction {
+  proved require bottom.value() != 0
+  claim result.is_ratio(top.value(), bottom.value())
+
+  // The divisor has the denominator's sign, which leaves the denominator positive.
+  divisor = Integer.from_sign_and_magnitude(bottom.negative, top.magnitude.gcd(bottom.magnitude))
+  Fraction { top: exact_quotient(top, divisor), bottom: exact_quotient(bottom, divisor) }
+}
+
+fn exact_quotient(multiple: Integer, divisor: Integer) -> Integer {
+  claim result.value() * divisor.value() == multiple.value()
+
+  division = multiple.div_rem_floor(divisor) else panic("a common divisor isn't zero")
+  if not division.remainder.is_zero() { panic("a common divisor leaves no remainder") }
+  division.quotient
+}
