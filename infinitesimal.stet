@@ -3,7 +3,12 @@
 pub module
 
 import ./src/fraction
+import ./src/number
 import ./src/problem
+import ./src/term
 
+pub type Number = number.Number
+pub type TermCount = number.TermCount
+pub type Term = term.Term
 pub type Fraction = fraction.Fraction
 pub type Problem = problem.Problem

@@ -1,0 +1,89 @@
+// The number type, and the ways to make one and to read its terms.
+
+part notation
+
+import ./fraction { Fraction }
+import ./problem { Problem }
+import ./term { Horizon, Term }
+
+pub type TermCount = Int where it >= 1
+
+// How many leading terms arithmetic keeps, unless `keeping` chose another count.
+const default_max_terms = 16
+
+// A sum of powers of ε, such as 3 - 2ε^(1/2) + O(ε^4).
+//
+// The fields are private and the type isn't Equal, so that other packages can't use `==`. It would
+// call two numbers equal when only their known terms are.
+pub type Number { known: List<Term>, horizon: Horizon, chosen_terms: TermCount? }
+  claim every term in @known { term.coefficient.p() != 0 and @horizon.knows(term.exponent) }
+  claim every j in 0..@known.size {
+    every i in 0..j { @known[i].exponent.below(@known[j].exponent) }
+  }
+
+// Write `Number(3)` or `Number(1, 3)` for an ordinary number.
+pub fn Number.new(numerator: Int, denominator: Int = 1) -> Number {
+  require denominator != 0
+
+  Number.from_fraction(Fraction(numerator, denominator))
+}
+
+pub fn Number.from_fraction(value: Fraction) -> Number { Number.term(value, Fraction(0)) }
+
+// The infinitesimal, ε.
+pub fn Number.epsilon() -> Number { Number.term(Fraction(1), Fraction(1)) }
+
+// 1/ε, which is above every fraction.
+pub fn Number.omega() -> Number { Number.term(Fraction(1), Fraction(-1)) }
+
+// Returns coefficient × ε^exponent.
+pub fn Number.term(coefficient: Fraction, exponent: Fraction) -> Number {
+  known: List<Term> = if coefficient.is_zero() { [] } else { [Term { coefficient, exponent }] }
+  Number { known, horizon: :endless, chosen_terms: none }
+}
+
+// Returns O(ε^exponent), of which all that's known is that it has no term with a lower exponent.
+pub fn Number.unknown(exponent: Fraction) -> Number { Number.blank(:at(exponent), none) }
+
+// Returns this number with at most `count` leading terms. What's computed from it keeps that many
+// too, and if both operands have a count of their own, the larger one.
+pub fn Number.keeping(self, count: TermCount) -> Number {
+  var kept = Number.blank(@horizon, count)
+  for term in @known { kept.append(term) }
+  kept
+}
+
+// How many leading terms arithmetic on this number keeps.
+pub fn Number.max_terms(self) -> TermCount { @chosen_terms else default_max_terms }
+
+// The known terms, largest first. None of them is zero.
+pub fn Number.terms(self) -> [Term] { @known }
+
+// The lowest exponent whose term isn't known, or none if the number is exact.
+pub fn Number.unknown_from(self) -> Fraction? {
+  if @horizon is :at(end) { end } else { none }
+}
+
+// Whether the known terms are the whole number.
+pub fn Number.is_exact(self) -> Bool { @horizon is :endless }
+
+// Returns the coefficient of ε^exponent, or fails with :undecided if it isn't known.
+pub fn Number.coefficient(self, exponent: Fraction) -> Fraction fails Problem {
+  if not @horizon.covers(exponent) { fail :undecided }
+  @known.first_where(term => term.exponent.compare(exponent) == 0)?.coefficient else Fraction(0)
+}
+
+// A result starts with no terms, and gets them from `append`.
+fn Number.blank(take horizon: Horizon, chosen_terms: TermCount?) -> Number {
+  Number { known: [], horizon, chosen_terms }
+}
+
+// Adds a result's next term. If there's no room for it, that's where knowledge ends.
+fn Number.append(edit self, take term: Term) {
+  if @known.last() is some(last) and last.exponent.compare(term.exponent) >= 0 {
+    panic("terms are worked out from the largest to the smallest")
+  }
+
+  if term.coefficient.is_zero() or not @horizon.covers(term.exponent) { return }
+  if @known.size < @max_terms() { @known.push(term) } else { @horizon = :at(term.exponent) }
+}

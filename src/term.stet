@@ -1,0 +1,31 @@
+// The two things that a number is made of: its terms, and the point where they stop being known.
+
+import ./fraction { Fraction }
+
+// coefficient × ε^exponent. The larger the exponent, the smaller the term.
+pub data Term { coefficient: Fraction, exponent: Fraction }
+
+pub fn Term.neg(self) -> Term {
+  Term { coefficient: @coefficient.neg(), exponent: @exponent }
+}
+
+// Where knowledge ends. `:at(k)` says that nothing is known about the terms whose exponent is k or
+// more, and is written O(ε^k).
+pub type Horizon = at(Fraction) | endless
+
+pub spec fn Horizon.knows(self, exponent: Fraction) -> Bool {
+  match self {
+    :at(end) => exponent.below(end)
+    :endless => true
+  }
+}
+
+// Whether the term with this exponent is known.
+pub fn Horizon.covers(self, exponent: Fraction) -> Bool {
+  claim result == @knows(exponent)
+
+  match self {
+    :at(end) => exponent.compare(end) < 0
+    :endless => true
+  }
+}
