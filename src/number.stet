@@ -1,6 +1,6 @@
 // The number type, and the ways to make one and to read its terms.
 
-part notation
+part notation, sums
 
 import ./fraction { Fraction }
 import ./problem { Problem }
@@ -71,6 +71,13 @@ pub fn Number.is_exact(self) -> Bool { @horizon is :endless }
 pub fn Number.coefficient(self, exponent: Fraction) -> Fraction fails Problem {
   if not @horizon.covers(exponent) { fail :undecided }
   @known.first_where(term => term.exponent.compare(exponent) == 0)?.coefficient else Fraction(0)
+}
+
+// The count of terms that a result inherits from its two operands.
+fn Number.joint_choice(self, other: Number) -> TermCount? {
+  mine = @chosen_terms else return other.chosen_terms
+  theirs = other.chosen_terms else return mine
+  max(mine, theirs)
 }
 
 // A result starts with no terms, and gets them from `append`.

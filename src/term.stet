@@ -29,3 +29,8 @@ pub fn Horizon.covers(self, exponent: Fraction) -> Bool {
     :endless => true
   }
 }
+
+// Returns the horizon that knows only what both of these do.
+pub fn Horizon.nearer(self, other: Horizon) -> Horizon {
+  if other is :at(end) and @covers(end) { other } else { self }
+}
