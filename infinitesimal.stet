@@ -8,6 +8,7 @@ import ./src/problem
 import ./src/term
 
 pub type Number = number.Number
+pub type Order = number.Order
 pub type TermCount = number.TermCount
 pub type Term = term.Term
 pub type Fraction = fraction.Fraction

@@ -18,6 +18,8 @@ pub spec fn Fraction.is_ratio(self, p: Int, q: Int) -> Bool { @p() * q == p * @q
 
 pub spec fn Fraction.below(self, other: Fraction) -> Bool { @p() * other.q() < other.p() * @q() }
 
+pub spec fn Fraction.matches(self, other: Fraction) -> Bool { @is_ratio(other.p(), other.q()) }
+
 // Write `Fraction(3)` or `Fraction(1, 3)`. If the denominator could be zero, use `div`.
 pub fn Fraction.new(numerator: Int, denominator: Int = 1) -> Fraction {
   require denominator != 0

@@ -1,6 +1,6 @@
 // The number type, and the ways to make one and to read its terms.
 
-part notation, sums
+part notation, order, sums
 
 import ./fraction { Fraction }
 import ./problem { Problem }
@@ -16,6 +16,7 @@ const default_max_terms = 16
 // The fields are private and the type isn't Equal, so that other packages can't use `==`. It would
 // call two numbers equal when only their known terms are.
 pub type Number { known: List<Term>, horizon: Horizon, chosen_terms: TermCount? }
+  claim @known.size <= (@chosen_terms else default_max_terms)
   claim every term in @known { term.coefficient.p() != 0 and @horizon.knows(term.exponent) }
   claim every j in 0..@known.size {
     every i in 0..j { @known[i].exponent.below(@known[j].exponent) }

@@ -5,6 +5,16 @@ import ./fraction { Fraction }
 // coefficient × ε^exponent. The larger the exponent, the smaller the term.
 pub data Term { coefficient: Fraction, exponent: Fraction }
 
+pub spec fn Term.matches(self, other: Term) -> Bool {
+  @exponent.matches(other.exponent) and @coefficient.matches(other.coefficient)
+}
+
+pub fn Term.is_same_as(self, other: Term) -> Bool {
+  claim result == @matches(other)
+
+  @exponent.compare(other.exponent) == 0 and @coefficient.compare(other.coefficient) == 0
+}
+
 pub fn Term.neg(self) -> Term {
   Term { coefficient: @coefficient.neg(), exponent: @exponent }
 }

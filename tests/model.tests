@@ -3,7 +3,7 @@
 // A Sample is a number together with a true value that it could stand for, unknown terms included.
 // Whatever the package says about the numbers has to hold of those true values.
 
-import infinitesimal { Fraction, Number }
+import infinitesimal { Fraction, Number, Order }
 
 // Each coefficient that isn't zero, by its exponent in sixths.
 pub data Series { coefficients: Map<Int, Fraction> = Map() }
@@ -25,6 +25,11 @@ pub fn Series.minus(self, other: Series) -> Series {
   var difference = self
   for sixths, coefficient in other.coefficients { difference.put(sixths, coefficient.neg()) }
   difference
+}
+
+pub fn Series.sign(self) -> Order {
+  leading = @coefficients.keys().min() else return :equal
+  if @at(leading).sign() < 0 { :less } else { :greater }
 }
 
 // Whether the number lists exactly the terms that the true value has before its knowledge ends.
