@@ -1,9 +1,10 @@
 // The number type, and the ways to make one and to read its terms.
 
-part notation, order, sums
+part notation, order, products, sums
 
 import ./fraction { Fraction }
 import ./problem { Problem }
+import ./product_queue { ProductQueue }
 import ./term { Horizon, Term }
 
 pub type TermCount = Int where it >= 1

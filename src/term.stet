@@ -19,6 +19,10 @@ pub fn Term.neg(self) -> Term {
   Term { coefficient: @coefficient.neg(), exponent: @exponent }
 }
 
+pub fn Term.mul(self, other: Term) -> Term {
+  Term { coefficient: @coefficient.mul(other.coefficient), exponent: @exponent.add(other.exponent) }
+}
+
 // Where knowledge ends. `:at(k)` says that nothing is known about the terms whose exponent is k or
 // more, and is written O(ε^k).
 pub type Horizon = at(Fraction) | endless
@@ -43,4 +47,12 @@ pub fn Horizon.covers(self, exponent: Fraction) -> Bool {
 // Returns the horizon that knows only what both of these do.
 pub fn Horizon.nearer(self, other: Horizon) -> Horizon {
   if other is :at(end) and @covers(end) { other } else { self }
+}
+
+// Returns where knowledge ends after a multiplication by ε^exponent.
+pub fn Horizon.shifted(self, exponent: Fraction) -> Horizon {
+  match self {
+    :at(end) => :at(end.add(exponent))
+    :endless => :endless
+  }
 }

@@ -27,6 +27,15 @@ pub fn Series.minus(self, other: Series) -> Series {
   difference
 }
 
+pub fn Series.times(self, other: Series) -> Series {
+  var product = Series {}
+  for i, a in @coefficients {
+    for j, b in other.coefficients { product.put(i + j, a.mul(b)) }
+  }
+
+  product
+}
+
 pub fn Series.sign(self) -> Order {
   leading = @coefficients.keys().min() else return :equal
   if @at(leading).sign() < 0 { :less } else { :greater }

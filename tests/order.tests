@@ -1,8 +1,7 @@
 import big { Integer }
 import infinitesimal { Fraction, Number }
+import ./helpers { power }
 import ./model { Sample, describes }
-
-fn power(top: Int, bottom: Int = 1) -> Number { Number.term(Fraction(1), Fraction(top, bottom)) }
 
 // 1 + O(ε)
 fn roughly_one() -> Number { Number(1).add(Number.unknown(Fraction(1))) }
