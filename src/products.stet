@@ -1,4 +1,4 @@
-// Multiplying.
+// Multiplying and dividing.
 
 part of number
 
@@ -9,6 +9,38 @@ pub fn Number.mul(self, other: Number) -> Number {
   for term in @known { pending.add(term, other.known) }
   while pending.pop(product.horizon) is some(term) { product.append(term) }
   product
+}
+
+// Returns the quotient, which is exact if both numbers are and the division comes out even within
+// the terms that are kept. It fails with :undecided if the divisor may be zero.
+pub fn Number.div(self, divisor: Number) -> Number fails Problem {
+  claim fails == divisor.terms().is_empty()
+
+  leading = divisor.known.first() else fail divisor.problem_as_divisor()
+  inverse = Term {
+    coefficient: Fraction(1).div(leading.coefficient),
+    exponent: leading.exponent.neg(),
+  }
+
+  // If b is off by d, then 1/b is off by about d/b².
+  inverse_horizon = divisor.horizon.shifted(inverse.exponent.mul(Fraction(2)))
+  horizon = @horizon.shifted(inverse.exponent).nearer(@scale(inverse_horizon))
+  var quotient = Number.blank(horizon, @joint_choice(divisor))
+
+  // This is long division, with the remainder kept divided by the divisor's leading term.
+  var remainder = ProductQueue()
+  remainder.add(inverse, @known)
+  while remainder.pop(quotient.horizon) is some(term) {
+    remainder.add(term.mul(inverse).neg(), divisor.known[1..])
+    quotient.append(term)
+  }
+
+  quotient
+}
+
+// Why a number with no known terms can't be divided by.
+fn Number.problem_as_divisor(self) -> Problem {
+  if @is_exact() { :division_by_zero } else { :undecided }
 }
 
 // Returns where knowledge ends once the terms beyond a horizon are multiplied by this number.

@@ -36,6 +36,21 @@ pub fn Series.times(self, other: Series) -> Series {
   product
 }
 
+// Schoolbook long division by a series that isn't zero, which stops after `count` terms.
+pub fn Series.over(self, divisor: Series, count: Int) -> Series {
+  first = divisor.coefficients.keys().min() else panic("the divisor is zero")
+  var quotient = Series {}, remainder = self
+  for _ in 0..count {
+    next = remainder.coefficients.keys().min() else break
+    var step = Series {}
+    step.put(next - first, remainder.at(next).div(divisor.at(first)))
+    quotient = quotient.plus(step)
+    remainder = remainder.minus(step.times(divisor))
+  }
+
+  quotient
+}
+
 pub fn Series.sign(self) -> Order {
   leading = @coefficients.keys().min() else return :equal
   if @at(leading).sign() < 0 { :less } else { :greater }
