@@ -1,5 +1,7 @@
 // Exact fractions of any size, which are the coefficients and the exponents of terms.
 
+part fraction_powers
+
 import big { Integer }
 import ./problem { Problem }
 

@@ -36,3 +36,35 @@ test "equal values are ==, however they were reached" (first: Ratio, second: Rat
   expect a.compare(b) == a.sub(b).sign()
   if not b.is_zero() { expect a.mul(b).div(b) == a }
 }
+
+test "a power is given if it's a fraction" {
+  expect Fraction(-2, 3).pow(Fraction(3)) == Fraction(-8, 27)
+  expect Fraction(-8, 27).pow(Fraction(-2, 3)) == Fraction(9, 4)
+  expect Fraction(each(0, 5)).pow(Fraction(0)) == Fraction(1)
+  expect Fraction(0).pow(Fraction(1, 2)) == Fraction(0)
+}
+
+test "any other power is refused" {
+  expect each(Fraction(2), Fraction(4, 3), Fraction(1, 8)).pow(Fraction(1, 2)) fails :irrational
+  expect Fraction(-4).pow(Fraction(1, 2)) fails :not_real
+  expect Fraction(0).pow(Fraction(-1)) fails :division_by_zero
+}
+
+test "an enormous exponent is answered at once" {
+  enormous = each(Fraction(Int.max_value() - 1), Fraction(Int.min_value()).abs())
+  expect Fraction(-1).pow(enormous) == Fraction(1)
+  expect Fraction(-1).pow(enormous.add(Fraction(1))) == Fraction(-1)
+  expect Fraction(2).pow(enormous) fails :too_large
+  expect Fraction(2).pow(Fraction(1).div(enormous)) fails :irrational
+}
+
+type Base = Int where it >= 2
+type Degree = Int where 2 <= it <= 40
+
+test "a perfect power has its root, and its neighbors have none" (base: Base, degree: Degree) {
+  perfect = Fraction(base).pow(Fraction(degree))
+  expect perfect.pow(Fraction(1, degree)) == Fraction(base)
+  for offset in [-1, 1] {
+    expect perfect.add(Fraction(offset)).pow(Fraction(1, degree)) fails :irrational
+  }
+}

@@ -1,8 +1,11 @@
 // Why a calculation was refused.
 pub type Problem =
   | division_by_zero
-  | undecided  // The answer depends on terms that aren't known. Keeping more of them may help.
-  | infinite   // An infinitely large number has no ordinary part.
+  | undecided   // The answer depends on terms that aren't known. Keeping more of them may help.
+  | infinite    // An infinitely large number has no ordinary part.
+  | not_real    // An even root of a negative number.
+  | irrational  // A coefficient wouldn't be a fraction, as in the square root of 2.
+  | too_large   // A coefficient would have more than 2^56 bits.
 
 pub Problem is Shown {
   fn text(self) -> LogLine {
@@ -10,6 +13,9 @@ pub Problem is Shown {
       :division_by_zero => "division by zero"
       :undecided => "undecided, since the answer depends on terms that aren't known"
       :infinite => "an infinitely large number has no ordinary part"
+      :not_real => "a negative number has no even root"
+      :irrational => "the root isn't a fraction, so it can't be exact"
+      :too_large => "the power is too large for any memory"
     }
   }
 }
