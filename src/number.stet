@@ -1,6 +1,6 @@
 // The number type, and the ways to make one and to read its terms.
 
-part notation, order, products, sums
+part notation, order, powers, products, sums
 
 import ./fraction { Fraction }
 import ./problem { Problem }

@@ -17,10 +17,7 @@ pub fn Number.div(self, divisor: Number) -> Number fails Problem {
   claim fails == divisor.terms().is_empty()
 
   leading = divisor.known.first() else fail divisor.problem_as_divisor()
-  inverse = Term {
-    coefficient: Fraction(1).div(leading.coefficient),
-    exponent: leading.exponent.neg(),
-  }
+  inverse = leading.inverse()
 
   // If b is off by d, then 1/b is off by about d/b².
   inverse_horizon = divisor.horizon.shifted(inverse.exponent.mul(Fraction(2)))

@@ -1,6 +1,7 @@
 // The two things that a number is made of: its terms, and the point where they stop being known.
 
 import ./fraction { Fraction }
+import ./problem { Problem }
 
 // coefficient × ε^exponent. The larger the exponent, the smaller the term.
 pub data Term { coefficient: Fraction, exponent: Fraction }
@@ -21,6 +22,14 @@ pub fn Term.neg(self) -> Term {
 
 pub fn Term.mul(self, other: Term) -> Term {
   Term { coefficient: @coefficient.mul(other.coefficient), exponent: @exponent.add(other.exponent) }
+}
+
+pub fn Term.scaled(self, factor: Fraction) -> Term {
+  Term { coefficient: @coefficient.mul(factor), exponent: @exponent }
+}
+
+pub fn Term.inverse(self) -> Term fails Problem {
+  Term { coefficient: Fraction(1).div(@coefficient), exponent: @exponent.neg() }
 }
 
 // Where knowledge ends. `:at(k)` says that nothing is known about the terms whose exponent is k or

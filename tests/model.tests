@@ -36,6 +36,12 @@ pub fn Series.times(self, other: Series) -> Series {
   product
 }
 
+pub fn Series.to_the(self, count: Size) -> Series {
+  var product = Series { coefficients: Map.of_pairs([(0, Fraction(1))]) }
+  for _ in 0..count { product = product.times(self) }
+  product
+}
+
 // Schoolbook long division by a series that isn't zero, which stops after `count` terms.
 pub fn Series.over(self, divisor: Series, count: Int) -> Series {
   first = divisor.coefficients.keys().min() else panic("the divisor is zero")
