@@ -2,6 +2,8 @@
 
 pub module
 
+part src/limits
+
 import ./src/fraction
 import ./src/number
 import ./src/problem

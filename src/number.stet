@@ -10,7 +10,7 @@ import ./term { Horizon, Term }
 pub type TermCount = Int where it >= 1
 
 // How many leading terms arithmetic keeps, unless `keeping` chose another count.
-const default_max_terms = 16
+pub const default_max_terms = 16
 
 // A sum of powers of ε, such as 3 - 2ε^(1/2) + O(ε^4).
 //

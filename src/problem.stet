@@ -1,11 +1,12 @@
 // Why a calculation was refused.
 pub type Problem =
   | division_by_zero
-  | undecided   // The answer depends on terms that aren't known. Keeping more of them may help.
-  | infinite    // An infinitely large number has no ordinary part.
-  | not_real    // An even root of a negative number.
-  | irrational  // A coefficient wouldn't be a fraction, as in the square root of 2.
-  | too_large   // A coefficient would have more than 2^56 bits.
+  | undecided     // The answer depends on terms that aren't known. Keeping more of them may help.
+  | infinite      // An infinitely large number has no ordinary part.
+  | not_real      // An even root of a negative number.
+  | irrational    // A coefficient wouldn't be a fraction, as in the square root of 2.
+  | too_large     // A coefficient would have more than 2^56 bits.
+  | sides_differ  // The limit from above isn't the limit from below.
 
 pub Problem is Shown {
   fn text(self) -> LogLine {
@@ -16,6 +17,7 @@ pub Problem is Shown {
       :not_real => "a negative number has no even root"
       :irrational => "the root isn't a fraction, so it can't be exact"
       :too_large => "the power is too large for any memory"
+      :sides_differ => "the limits from above and from below differ"
     }
   }
 }

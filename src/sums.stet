@@ -31,3 +31,13 @@ pub fn Number.add(self, other: Number) -> Number {
 }
 
 pub fn Number.sub(self, other: Number) -> Number { @add(other.neg()) }
+
+// Returns bound + ε. For a fraction x, the strict `x > bound` is `x >= just_above(bound)`.
+pub fn Number.just_above(bound: Fraction) -> Number {
+  Number.from_fraction(bound).add(Number.epsilon())
+}
+
+// Returns bound - ε. For a fraction x, the strict `x < bound` is `x <= just_below(bound)`.
+pub fn Number.just_below(bound: Fraction) -> Number {
+  Number.from_fraction(bound).sub(Number.epsilon())
+}

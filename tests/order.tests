@@ -89,3 +89,10 @@ test "an ordinary part agrees with the model" (a: Sample) {
 
   expect not is_infinite and part == a.truth().at(0)
 }
+
+test "a strict bound lets in every fraction short of it" {
+  bound = Fraction(each(-2..=2), 2)
+  x = Fraction(each(-6..=6), 6)
+  expect Number.from_fraction(x).is_less(Number.just_below(bound)) == (x.compare(bound) < 0)
+  expect Number.just_above(bound).is_less(Number.from_fraction(x)) == (x.compare(bound) > 0)
+}

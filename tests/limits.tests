@@ -1,0 +1,52 @@
+import infinitesimal { Fraction, Number, limit }
+
+test "a ratio that would be zero over zero has a value" {
+  one = Number(1)
+  expect limit(:near(Fraction(1)), x => x.powi(3).sub(one).div(x.sub(one))) == :finite(Fraction(3))
+  expect "{limit(:near(Fraction(4)), x => x.sqrt().sub(Number(2)).div(x.sub(Number(4))))}" == "1/4"
+}
+
+test "an argument can go to either infinity" {
+  expect limit(:infinity, x => x.mul(x).add(x).sqrt().sub(x)) == :finite(Fraction(1, 2))
+  expect limit(:negative_infinity, x => x.mul(x).add(x).sqrt().div(x)) == :finite(Fraction(-1))
+}
+
+test "each side has a limit of its own" {
+  zero = Fraction(0)
+  expect "{limit(:above(zero), x => x.powi(-1))}" == "∞"
+  expect "{limit(:below(zero), x => x.powi(-1))}" == "-∞"
+  expect limit(:near(zero), x => x.powi(-2)) == :infinity
+  expect limit(:near(zero), x => x.abs().div(x)) fails :sides_differ
+  expect limit(:near(zero), x => x.sqrt()) fails :not_real
+  expect limit(:near(zero), x => x.abs()) == :finite(zero)
+}
+
+// (1/(1 - x) - 1 - x) / x², in which the first two terms cancel.
+fn cancelling(x: Number) -> Number {
+  one = Number(1)
+  one.div(one.sub(x)).sub(one).sub(x).div(x.mul(x))
+}
+
+test "a limit is undecided until enough terms are kept" {
+  expect limit(:near(Fraction(0)), cancelling, max_terms: each(1, 2)) fails :undecided
+  expect limit(:near(Fraction(0)), cancelling, max_terms: 3) == :finite(Fraction(1))
+}
+
+data OutOfDomain {}
+
+test "the function's own failure is passed on" {
+  expect limit(:infinity, x => if x.is_less(Number(9)) {
+    x
+  } else {
+    fail OutOfDomain {}
+  }) fails OutOfDomain {}
+}
+
+type Exponent = Int where -9 <= it <= 9
+
+test "the slope of a power is what calculus says" (point: Int, n: Exponent) {
+  if point == 0 { return }
+  a = Number(point)
+  slope = limit(:near(Fraction(point)), x => x.powi(n).sub(a.powi(n)).div(x.sub(a)))
+  expect slope == :finite(Fraction(n).mul(Fraction(point).pow(Fraction(n - 1))))
+}
