@@ -4,9 +4,10 @@ part fraction_powers
 
 import big { Integer }
 import ./problem { Problem }
+import ./whole { Whole }
 
 // A fraction is kept in lowest terms, so `==` compares values.
-pub type Fraction { top: Integer, bottom: Integer }
+pub type Fraction { top: Whole, bottom: Whole }
   claim @bottom.value() > 0
 
 Fraction is Equal
@@ -27,22 +28,22 @@ pub fn Fraction.new(numerator: Int, denominator: Int = 1) -> Fraction {
   require denominator != 0
   claim result.is_ratio(numerator, denominator)
 
-  reduced(Integer.from_int(numerator), Integer.from_int(denominator))
+  reduced(:small(numerator), :small(denominator))
 }
 
 pub fn Fraction.from_integer(integer: Integer) -> Fraction {
   claim result.is_ratio(integer.value(), 1)
 
-  Fraction { top: integer, bottom: Integer.from_int(1) }
+  Fraction { top: Whole.from_integer(copy integer), bottom: :small(1) }
 }
 
-pub fn Fraction.numerator(self) -> Integer { @top }
+pub fn Fraction.numerator(self) -> Integer { @top.integer() }
 
 // The denominator is always positive.
-pub fn Fraction.denominator(self) -> Integer { @bottom }
+pub fn Fraction.denominator(self) -> Integer { @bottom.integer() }
 
 // Returns the nearest float, or none if the fraction is too large for one.
-pub fn Fraction.to_float(self) -> F64? { @top.divide_to_float(@bottom) }
+pub fn Fraction.to_float(self) -> F64? { @numerator().divide_to_float(@denominator()) }
 
 // Returns -1, 0 or 1.
 pub fn Fraction.sign(self) -> Int {
@@ -57,7 +58,7 @@ pub fn Fraction.is_zero(self) -> Bool {
   @sign() == 0
 }
 
-pub fn Fraction.is_whole(self) -> Bool { @bottom.to_int() == 1 }
+pub fn Fraction.is_whole(self) -> Bool { @bottom is :small(1) }
 
 // Returns -1, 0 or 1, as this fraction is less than, equal to or greater than the other.
 pub fn Fraction.compare(self, other: Fraction) -> Int {
@@ -104,23 +105,16 @@ pub fn Fraction.div(self, other: Fraction) -> Fraction fails Problem {
 
 pub Fraction is Shown {
   fn text(self) -> Text {
-    if @is_whole() { "{@top}" } else { "{@top}/{@bottom}" }
+    if @is_whole() { "{@numerator()}" } else { "{@numerator()}/{@denominator()}" }
   }
 }
 
-fn reduced(top: Integer, bottom: Integer) -> Fraction {
+fn reduced(top: Whole, bottom: Whole) -> Fraction {
   proved require bottom.value() != 0
   claim result.is_ratio(top.value(), bottom.value())
 
   // The divisor has the denominator's sign, which leaves the denominator positive.
-  divisor = Integer.from_sign_and_magnitude(bottom.negative, top.magnitude.gcd(bottom.magnitude))
-  Fraction { top: exact_quotient(top, divisor), bottom: exact_quotient(bottom, divisor) }
-}
-
-fn exact_quotient(multiple: Integer, divisor: Integer) -> Integer {
-  claim result.value() * divisor.value() == multiple.value()
-
-  division = multiple.div_rem_floor(divisor) else panic("a common divisor isn't zero")
-  if not division.remainder.is_zero() { panic("a common divisor leaves no remainder") }
-  division.quotient
+  common = top.gcd(bottom)
+  divisor = if bottom.sign() < 0 { common.neg() } else { common }
+  Fraction { top: top.exact_quotient(divisor), bottom: bottom.exact_quotient(divisor) }
 }

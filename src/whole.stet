@@ -1,0 +1,92 @@
+// Integers of any size that don't allocate while they fit in an Int, as most coefficients and
+// nearly all exponents do.
+
+import big { Integer }
+
+// Only a value that doesn't fit in an Int is :large, so `==` compares values.
+pub type Whole = small(Int) | large(Frozen<Integer>)
+
+pub spec fn Whole.value(self) -> Int {
+  match self {
+    :small(n) => n
+    :large(integer) => integer.value()
+  }
+}
+
+pub fn Whole.from_integer(take integer: Integer) -> Whole {
+  claim result.value() == (old integer).value()
+
+  if integer.to_int() is some(n) { :small(n) } else { :large(Frozen.of(integer)) }
+}
+
+pub fn Whole.integer(self) -> Integer {
+  claim result.value() == @value()
+
+  match self {
+    :small(n) => Integer.from_int(n)
+    :large(integer) => integer
+  }
+}
+
+pub fn Whole.sign(self) -> Int {
+  claim result == if @value() < 0 { -1 } else if @value() == 0 { 0 } else { 1 }
+
+  match self {
+    :small(n) => n.sign()
+    :large(integer) => integer.sign()
+  }
+}
+
+pub fn Whole.compare(self, other: Whole) -> Int {
+  claim result
+    == if @value() < other.value() { -1 } else if @value() == other.value() { 0 } else { 1 }
+
+  if self is :small(a) and other is :small(b) {
+    return if a < b { -1 } else if a == b { 0 } else { 1 }
+  }
+
+  @integer().compare(other.integer())
+}
+
+pub fn Whole.neg(self) -> Whole {
+  claim result.value() == -@value()
+
+  @mul(:small(-1))
+}
+
+pub fn Whole.add(self, other: Whole) -> Whole {
+  claim result.value() == @value() + other.value()
+
+  if self is :small(a) and other is :small(b) and a.checked_add(b) is some(n) { return :small(n) }
+  Whole.from_integer(@integer().add(other.integer()))
+}
+
+pub fn Whole.mul(self, other: Whole) -> Whole {
+  claim result.value() == @value() * other.value()
+
+  if self is :small(a) and other is :small(b) and a.checked_mul(b) is some(n) { return :small(n) }
+  Whole.from_integer(@integer().mul(other.integer()))
+}
+
+// The greatest common divisor. No proof relies on it, since `exact_quotient` checks each use.
+pub fn Whole.gcd(self, other: Whole) -> Whole {
+  claim result.value() >= 0
+
+  if self is :small(a) and other is :small(b) and min(a, b) > Int.min_value() {
+    return :small(a.gcd(b))
+  }
+
+  Whole.from_integer(@integer().magnitude.gcd(other.integer().magnitude).to_integer())
+}
+
+// Divides by a number that's known to be a factor.
+pub fn Whole.exact_quotient(self, factor: Whole) -> Whole {
+  claim result.value() * factor.value() == @value()
+
+  if factor is :small(1) { return self }
+  if self is :small(a) and factor is :small(b) and b > 0 and a % b == 0 { return :small(a / b) }
+
+  division = @integer().div_rem_floor(factor.integer()) else panic("a factor isn't zero")
+  if not division.remainder.is_zero() { panic("a factor leaves no remainder") }
+  Whole.from_integer(division.quotient)
+}
