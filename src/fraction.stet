@@ -19,9 +19,26 @@ pub spec fn Fraction.q(self) -> Int { @bottom.value() }
 // Whether the fraction has the value p/q.
 pub spec fn Fraction.is_ratio(self, p: Int, q: Int) -> Bool { @p() * q == p * @q() }
 
-pub spec fn Fraction.below(self, other: Fraction) -> Bool { @p() * other.q() < other.p() * @q() }
+pub spec fn Fraction.below(self, other: Fraction) -> Bool {
+  opaque
+  @p() * other.q() < other.p() * @q()
+}
 
-pub spec fn Fraction.matches(self, other: Fraction) -> Bool { @is_ratio(other.p(), other.q()) }
+pub spec fn Fraction.matches(self, other: Fraction) -> Bool {
+  not @below(other) and not other.below(self)
+}
+
+// Any third fraction is above the lower of two, or below the higher. That makes the order
+// transitive.
+proof fn third_falls_on_one_side(low: Fraction, high: Fraction, third: Fraction) {
+  about low.below(high), low.below(third)
+  claim if low.below(high) { low.below(third) or third.below(high) }
+}
+
+proof fn order_is_asymmetric(a: Fraction, b: Fraction) {
+  about a.below(b)
+  claim not (a.below(b) and b.below(a))
+}
 
 // Write `Fraction(3)` or `Fraction(1, 3)`. If the denominator could be zero, use `div`.
 pub fn Fraction.new(numerator: Int, denominator: Int = 1) -> Fraction {

@@ -23,6 +23,9 @@ pub type Number { known: List<Term>, horizon: Horizon, chosen_terms: TermCount? 
     every i in 0..j { @known[i].exponent.below(@known[j].exponent) }
   }
 
+// Whether the term with this exponent is known, for claims.
+pub spec fn Number.knows(self, exponent: Fraction) -> Bool { @horizon.knows(exponent) }
+
 // Write `Number(3)` or `Number(1, 3)` for an ordinary number.
 pub fn Number.new(numerator: Int, denominator: Int = 1) -> Number {
   require denominator != 0
@@ -89,6 +92,12 @@ fn Number.blank(take horizon: Horizon, chosen_terms: TermCount?) -> Number {
 
 // Adds a result's next term. If there's no room for it, that's where knowledge ends.
 fn Number.append(edit self, take term: Term) {
+  spec is_due = (old term).coefficient.p() != 0 and (old self).knows((old term).exponent)
+  spec has_room = old @known.size < (old self).max_terms()
+
+  claim @known == if is_due and has_room { old @known + [old term] } else { old @known }
+  claim @horizon == if is_due and not has_room { :at((old term).exponent) } else { old @horizon }
+
   if @known.last() is some(last) and last.exponent.compare(term.exponent) >= 0 {
     panic("terms are worked out from the largest to the smallest")
   }
