@@ -17,3 +17,11 @@
 4. An order, an ordinary part or a limit that I'm given is right, whatever the unknown terms are.
 5. Arithmetic keeps as many leading terms as I chose, and never drops one without recording it.
 6. What has no exact answer, such as a division by zero, is refused and never guessed.
+
+## Other rules
+- Anything to the power 0 is exactly 1, even 0 or a number with no known terms.
+- An even root is the positive one, and an odd root of a negative number is negative.
+- An exact 0 times any number is an exact 0.
+- Unknown terms never cancel, so a number that isn't exact is undecided against itself.
+- `min` and `max` never fail. They return one operand as it is, with its own count of terms, and if
+  the order is undecided, it's the one that knows less.
