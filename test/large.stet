@@ -1,0 +1,26 @@
+// Checks the built package on inputs that are far larger than any that the tests generate.
+
+import infinitesimal { Fraction, Number }
+
+data Wrong { expected: Text, found: Text }
+
+fn confirm(number: Number, expected: Str) {
+  found = "{number}"
+  if found != expected { fail Wrong { expected, found } }
+}
+
+fn main() {
+  epsilon = Number.epsilon()
+  dense = Number(1).sub(epsilon).sub(epsilon.powi(2))
+  confirm(Number(1).keeping(20_000).div(dense).mul(dense), "1 + O(ε^20000)")
+
+  root = dense.keeping(300).sqrt()
+  confirm(root.mul(root), "1 - ε - ε^2 + O(ε^300)")
+
+  // The power has 5,001 terms, and its coefficients have thousands of digits.
+  base = Number(3, 2).add(epsilon.pow(Fraction(1, 7))).keeping(5_001)
+  confirm(base.powi(5_000).pow(Fraction(1, 5_000)), "3/2 + ε^(1/7)")
+
+  tiny = epsilon.powi(Int.max_value()).powi(Int.max_value())
+  confirm(Number(1).add(tiny).sub(Number(1)).div(tiny), "1")
+}
