@@ -47,3 +47,8 @@ test "quotients agree with the model" (a: Sample, b: Sample) {
     expect quotient.is_exact() or quotient.terms().size == quotient.max_terms()
   }
 }
+
+test "a refusal says why" {
+  message = ("{Number(1).div(Number(0))}") catch problem { "{problem}" }
+  expect message == "division by zero"
+}
