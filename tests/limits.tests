@@ -1,4 +1,4 @@
-import infinitesimal { Fraction, Number, limit }
+import infinitesimal { Approach, Fraction, Number, limit }
 
 test "a ratio that would be zero over zero has a value" {
   one = Number(1)
@@ -43,10 +43,44 @@ test "the function's own failure is passed on" {
 }
 
 type Exponent = Int where -9 <= it <= 9
+type Denominator = Int where it >= 1
 
 test "the slope of a power is what calculus says" (point: Int, n: Exponent) {
   if point == 0 { return }
   a = Number(point)
   slope = limit(:near(Fraction(point)), x => x.powi(n).sub(a.powi(n)).div(x.sub(a)))
   expect slope == :finite(Fraction(n).mul(Fraction(point).pow(Fraction(n - 1))))
+}
+
+test "the limit of x is the point, from either side" (top: Int, bottom: Denominator) {
+  point = Fraction(top, bottom)
+  for approach in [Approach.above(point), :below(point), :near(point)] {
+    expect limit(approach, x => x) == :finite(point)
+  }
+}
+
+test "a one-sided limit comes from that side of its point" (top: Int, bottom: Denominator) {
+  point = Fraction(top, bottom)
+  a = Number.from_fraction(point)
+  expect limit(:above(point), x => x.sub(a).powi(-1)) == :infinity
+  expect limit(:below(point), x => x.sub(a).powi(-1)) == :negative_infinity
+  expect limit(:near(point), x => x.sub(a).powi(-1)) fails :sides_differ
+}
+
+test "a jump has one limit from above and another from below" {
+  two = Fraction(2)
+  expect limit(:above(two), jump_at_two) == :finite(Fraction(3))
+  expect limit(:below(two), jump_at_two) == :finite(Fraction(1))
+  expect limit(:near(two), jump_at_two) fails :sides_differ
+}
+
+// x + 1 above 2, and x - 1 below it.
+fn jump_at_two(x: Number) -> Number {
+  offset = x.sub(Number(2))
+  x.add(offset.abs().div(offset))
+}
+
+test "x itself goes to each infinity" {
+  expect limit(:infinity, x => x) == :infinity
+  expect limit(:negative_infinity, x => x) == :negative_infinity
 }
