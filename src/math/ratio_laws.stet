@@ -1,0 +1,224 @@
+// The laws of an ordered field.
+
+part of ratio
+
+// Each operation gives the schoolbook answer, whatever form its operands are written in.
+pub proof fn operations_by_parts(a: Ratio, p: Int, q: Int, b: Ratio, r: Int, s: Int) {
+  require q > 0, s > 0, a.is_ratio(p, q), b.is_ratio(r, s)
+
+  claim a.plus(b).is_ratio(p * s + r * q, q * s)
+  claim a.times(b).is_ratio(p * r, q * s)
+  claim a.neg().is_ratio(-p, q)
+  claim a.below(b) == (p * s < r * q)
+  claim (a == b) == (p * s == r * q)
+
+  equal_by_value(a, b)
+  prove a.p() * b.q() * (q * s) == p * s * (a.q() * b.q())
+  prove b.p() * a.q() * (q * s) == r * q * (a.q() * b.q())
+  prove a.p() * b.p() * (q * s) == p * r * (a.q() * b.q())
+  scaling_keeps_order(a.p() * b.q(), b.p() * a.q(), q * s)
+  scaling_keeps_order(p * s, r * q, a.q() * b.q())
+  same_ratio(a.plus(b), a.p() * b.q() + b.p() * a.q(), a.q() * b.q(), p * s + r * q, q * s)
+  same_ratio(a.times(b), a.p() * b.p(), a.q() * b.q(), p * r, q * s)
+  same_ratio(a.neg(), -a.p(), a.q(), -p, q)
+}
+
+proof fn scaling_keeps_order(m: Int, n: Int, factor: Int) {
+  require factor > 0
+  claim (m * factor < n * factor) == (m < n)
+}
+
+pub proof fn same_ratio(a: Ratio, p: Int, q: Int, r: Int, s: Int) {
+  require q != 0, a.is_ratio(p, q), p * s == r * q
+  claim a.is_ratio(r, s)
+
+  prove a.p() * s * q == r * a.q() * q
+}
+
+pub proof fn equal_by_parts(a: Ratio, b: Ratio, p: Int, q: Int) {
+  require q != 0, a.is_ratio(p, q), b.is_ratio(p, q)
+  claim a == b
+
+  same_ratio(a, p, q, b.p(), b.q())
+  equal_by_value(a, b)
+}
+
+proof fn on_parts(a: Ratio, b: Ratio) {
+  claim a.plus(b).is_ratio(a.p() * b.q() + b.p() * a.q(), a.q() * b.q())
+  claim a.times(b).is_ratio(a.p() * b.p(), a.q() * b.q())
+}
+
+pub proof fn times_commutes(a: Ratio, b: Ratio) {
+  about a.times(b)
+  claim a.times(b) == b.times(a)
+  claim if a == Ratio.one() { a.times(b) == b }
+  claim (a.times(b) == Ratio.zero()) == (a == Ratio.zero() or b == Ratio.zero())
+
+  on_parts(a, b)
+  equal_by_value(a.times(b), b)
+  equal_by_value(a.times(b), Ratio.zero())
+  equal_by_value(a, Ratio.zero())
+  equal_by_value(b, Ratio.zero())
+}
+
+pub proof fn times_associates(a: Ratio, b: Ratio, c: Ratio) {
+  claim a.times(b).times(c) == a.times(b.times(c))
+
+  on_parts(a, b)
+  on_parts(b, c)
+  operations_by_parts(a.times(b), a.p() * b.p(), a.q() * b.q(), c, c.p(), c.q())
+  operations_by_parts(a, a.p(), a.q(), b.times(c), b.p() * c.p(), b.q() * c.q())
+  equal_by_parts(
+    a.times(b).times(c),
+    a.times(b.times(c)),
+    a.p() * b.p() * c.p(),
+    a.q() * b.q() * c.q(),
+  )
+}
+
+pub proof fn times_distributes(a: Ratio, b: Ratio, c: Ratio) {
+  claim a.times(b.plus(c)) == a.times(b).plus(a.times(c))
+
+  (left, right) = (a.times(b.plus(c)), a.times(b).plus(a.times(c)))
+  (top, bottom) = (b.p() * c.q() + c.p() * b.q(), b.q() * c.q())
+  on_parts(b, c)
+  on_parts(a, b)
+  on_parts(a, c)
+  operations_by_parts(a, a.p(), a.q(), b.plus(c), top, bottom)
+  operations_by_parts(
+    a.times(b),
+    a.p() * b.p(),
+    a.q() * b.q(),
+    a.times(c),
+    a.p() * c.p(),
+    a.q() * c.q(),
+  )
+  same_ratio(right, a.p() * top * a.q(), a.q() * bottom * a.q(), a.p() * top, a.q() * bottom)
+  equal_by_parts(left, right, a.p() * top, a.q() * bottom)
+}
+
+// Sums and comparisons are reasoned about in Ints, which the prover handles by itself. Once
+// `in_common_units` has named some ratios, each sum of them is a whole count of one small unit.
+
+// The unit is 1/`per_one`.
+spec type Unit { per_one: Int }
+  claim @per_one > 0
+
+spec fn Unit.count(self, a: Ratio) -> Int {
+  opaque
+  a.p() * @per_one / a.q()
+}
+
+spec fn Unit.measures(self, a: Ratio) -> Bool {
+  opaque
+  a.is_ratio(@count(a), @per_one)
+}
+
+proof fn Unit.measure(self, a: Ratio, count: Int) {
+  require a.is_ratio(count, @per_one)
+  claim @measures(a) and @count(a) == count
+}
+
+pub proof fn counts_add(unit: Unit, a: Ratio, b: Ratio) {
+  about unit.measures(a), a.plus(b)
+  claim if unit.measures(a) and unit.measures(b) {
+    unit.measures(a.plus(b)) and unit.count(a.plus(b)) == unit.count(a) + unit.count(b)
+  }
+
+  if unit.measures(a) and unit.measures(b) {
+    (m, n, d) = (unit.count(a), unit.count(b), unit.per_one)
+    operations_by_parts(a, m, d, b, n, d)
+    same_ratio(a.plus(b), m * d + n * d, d * d, m + n, d)
+    unit.measure(a.plus(b), m + n)
+  }
+}
+
+pub proof fn counts_negate(unit: Unit, a: Ratio) {
+  about unit.measures(a), a.neg()
+  claim if unit.measures(a) {
+    unit.measures(a.neg()) and unit.count(a.neg()) == -unit.count(a)
+  }
+
+  if unit.measures(a) {
+    operations_by_parts(a, unit.count(a), unit.per_one, a, a.p(), a.q())
+    unit.measure(a.neg(), -unit.count(a))
+  }
+}
+
+pub proof fn counts_compare(unit: Unit, a: Ratio, b: Ratio) {
+  about unit.measures(a), unit.measures(b)
+  claim if unit.measures(a) and unit.measures(b) {
+    a.below(b) == (unit.count(a) < unit.count(b)) and (a == b) == (unit.count(a) == unit.count(b))
+  }
+
+  if unit.measures(a) and unit.measures(b) {
+    operations_by_parts(a, unit.count(a), unit.per_one, b, unit.count(b), unit.per_one)
+  }
+}
+
+spec fn common_unit(ratios: [Ratio]) -> Unit {
+  opaque
+  first = ratios.first() else return Unit { per_one: 1 }
+  Unit { per_one: first.q() * common_unit(ratios[1..]).per_one }
+}
+
+pub proof fn in_common_units(ratios: [Ratio]) {
+  spec unit = common_unit(ratios)
+  claim every a in ratios { unit.measures(a) }
+  claim unit.measures(Ratio.zero()) and unit.count(Ratio.zero()) == 0
+
+  unit.measure(Ratio.zero(), 0)
+  if ratios.first() is some(first) {
+    coarser = common_unit(ratios[1..])
+    in_common_units(ratios[1..])
+    prove unit.per_one == first.q() * coarser.per_one
+    unit.measure(first, first.p() * coarser.per_one)
+    prove every a in ratios[1..] { unit.measures(a) } by {
+      prove a.is_ratio(coarser.count(a), coarser.per_one)
+      unit.measure(a, coarser.count(a) * first.q())
+    }
+  }
+}
+
+pub proof fn plus_commutes(a: Ratio, b: Ratio) {
+  about a.plus(b)
+  claim a.plus(b) == b.plus(a)
+  claim (a.plus(b) == a) == (b == Ratio.zero())
+
+  in_common_units([a, b])
+}
+
+pub proof fn plus_associates(a: Ratio, b: Ratio, c: Ratio) {
+  claim a.plus(b).plus(c) == a.plus(b.plus(c))
+
+  in_common_units([a, b, c])
+}
+
+pub proof fn neg_cancels(a: Ratio) {
+  about a.neg()
+  claim a.plus(a.neg()) == Ratio.zero() and a.neg().neg() == a
+  claim (a.neg() == Ratio.zero()) == (a == Ratio.zero())
+
+  in_common_units([a])
+}
+
+pub proof fn order_is_total(a: Ratio, b: Ratio) {
+  about a.below(b)
+  claim a.below(b) == (a != b and not b.below(a))
+
+  in_common_units([a, b])
+}
+
+pub proof fn order_is_transitive(a: Ratio, b: Ratio, c: Ratio) {
+  about a.below(b), b.below(c)
+  claim if a.below(b) and b.below(c) { a.below(c) }
+
+  in_common_units([a, b, c])
+}
+
+pub proof fn times_neg(a: Ratio, b: Ratio) {
+  claim a.times(b.neg()) == a.times(b).neg()
+
+  times_distributes(a, b, b.neg())
+  in_common_units([a.times(b), a.times(b.neg())])
+}
