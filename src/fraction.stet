@@ -3,6 +3,7 @@
 part fraction_powers
 
 import big { Integer }
+import ./math/ratio { Ratio }
 import ./problem { Problem }
 import ./whole { Whole }
 
@@ -40,10 +41,52 @@ proof fn order_is_asymmetric(a: Fraction, b: Fraction) {
   claim not (a.below(b) and b.below(a))
 }
 
+// The rational number that the fraction stands for.
+internal spec fn Fraction.value(self) -> Ratio {
+  opaque
+  Ratio.of(@p(), @q())
+}
+
+proof fn parts_of_values(a: Fraction, b: Fraction) {
+  claim a.value().is_ratio(a.p(), a.q()) and b.value().is_ratio(b.p(), b.q())
+  claim a.value().plus(b.value()).is_ratio(a.p() * b.q() + b.p() * a.q(), a.q() * b.q())
+  claim a.value().times(b.value()).is_ratio(a.p() * b.p(), a.q() * b.q())
+  claim a.value().neg().is_ratio(-a.p(), a.q())
+  claim a.value().below(b.value()) == a.below(b)
+
+  ratio.operations_by_parts(a.value(), a.p(), a.q(), b.value(), b.p(), b.q())
+}
+
+proof fn Fraction.has_value(self, value: Ratio, p: Int, q: Int) {
+  require q != 0, @is_ratio(p, q), value.is_ratio(p, q)
+  claim @value() == value
+
+  ratio.same_ratio(@value(), @p(), @q(), p, q)
+  ratio.equal_by_parts(@value(), value, p, q)
+}
+
+proof fn values_keep_order(a: Fraction, b: Fraction) {
+  about a.below(b), a.value()
+  claim a.below(b) == a.value().below(b.value())
+
+  parts_of_values(a, b)
+}
+
+proof fn values_keep_sign(a: Fraction) {
+  about a.value()
+  claim (a.p() == 0) == (a.value() == Ratio.zero())
+  claim (a.p() < 0) == a.value().below(Ratio.zero())
+
+  ratio.operations_by_parts(a.value(), a.p(), a.q(), Ratio.zero(), 0, 1)
+}
+
 // Write `Fraction(3)` or `Fraction(1, 3)`. If the denominator could be zero, use `div`.
 pub fn Fraction.new(numerator: Int, denominator: Int = 1) -> Fraction {
   require denominator != 0
   claim result.is_ratio(numerator, denominator)
+  claim if denominator == 1 { result.value() == Ratio.whole(numerator) } by {
+    result.has_value(Ratio.whole(numerator), numerator, 1)
+  }
 
   reduced(:small(numerator), :small(denominator))
 }
@@ -86,6 +129,10 @@ pub fn Fraction.compare(self, other: Fraction) -> Int {
 
 pub fn Fraction.neg(self) -> Fraction {
   claim result.p() == -@p() and result.q() == @q()
+  claim result.value() == @value().neg() by {
+    parts_of_values(self, self)
+    result.has_value(@value().neg(), -@p(), @q())
+  }
 
   Fraction { top: @top.neg(), bottom: @bottom }
 }
@@ -96,18 +143,31 @@ pub fn Fraction.abs(self) -> Fraction {
 
 pub fn Fraction.add(self, other: Fraction) -> Fraction {
   claim result.is_ratio(@p() * other.q() + other.p() * @q(), @q() * other.q())
+  claim result.value() == @value().plus(other.value()) by {
+    parts_of_values(self, other)
+    result.has_value(
+      @value().plus(other.value()),
+      @p() * other.q() + other.p() * @q(),
+      @q() * other.q(),
+    )
+  }
 
   reduced(@top.mul(other.bottom).add(other.top.mul(@bottom)), @bottom.mul(other.bottom))
 }
 
 pub fn Fraction.sub(self, other: Fraction) -> Fraction {
   claim result.is_ratio(@p() * other.q() - other.p() * @q(), @q() * other.q())
+  claim result.value() == @value().minus(other.value())
 
   @add(other.neg())
 }
 
 pub fn Fraction.mul(self, other: Fraction) -> Fraction {
   claim result.is_ratio(@p() * other.p(), @q() * other.q())
+  claim result.value() == @value().times(other.value()) by {
+    parts_of_values(self, other)
+    result.has_value(@value().times(other.value()), @p() * other.p(), @q() * other.q())
+  }
 
   reduced(@top.mul(other.top), @bottom.mul(other.bottom))
 }
@@ -115,6 +175,10 @@ pub fn Fraction.mul(self, other: Fraction) -> Fraction {
 pub fn Fraction.div(self, other: Fraction) -> Fraction fails Problem {
   claim fails == (other.p() == 0)
   claim if succeeds { result.is_ratio(@p() * other.q(), @q() * other.p()) }
+  claim if succeeds { result.value().times(other.value()) == @value() } by {
+    parts_of_values(result, other)
+    @has_value(result.value().times(other.value()), result.p() * other.p(), result.q() * other.q())
+  }
 
   if other.is_zero() { fail :division_by_zero }
   reduced(@top.mul(other.bottom), @bottom.mul(other.top))

@@ -1,7 +1,7 @@
 type Nonzero = Int where it != 0
-data Ratio { top: Int, bottom: Nonzero }
+data Parts { top: Int, bottom: Nonzero }
 
-fn Ratio.fraction(self) -> Fraction { Fraction(@top, @bottom) }
+fn Parts.fraction(self) -> Fraction { Fraction(@top, @bottom) }
 
 test "a fraction is in lowest terms, with its sign on top" {
   expect "{Fraction(6, -4)}" == "-3/2"
@@ -30,7 +30,7 @@ test "a float is the nearest one, if there is any" {
   expect Fraction.from_integer(Integer.from_int(10).pow(400)).to_float() is none
 }
 
-test "equal values are ==, however they were reached" (first: Ratio, second: Ratio) {
+test "equal values are ==, however they were reached" (first: Parts, second: Parts) {
   (a, b) = (first.fraction(), second.fraction())
   expect a.add(b).sub(b) == a
   expect a.compare(b) == a.sub(b).sign()

@@ -1,0 +1,30 @@
+// A place among the exponents, for claims: where a series starts, or where knowledge ends.
+
+import ./ratio { Ratio }
+
+// `:endless` is beyond every exponent.
+pub spec type Bound = at(Ratio) | endless
+
+pub inline spec fn Bound.below(self, other: Bound) -> Bool {
+  self is :at(mine) and (other is not :at(theirs) or mine.below(theirs))
+}
+
+pub inline spec fn Bound.at_most(self, other: Bound) -> Bool { not other.below(self) }
+
+// Whether the exponent comes before the bound.
+pub inline spec fn Bound.covers(self, exponent: Ratio) -> Bool { Bound.at(exponent).below(self) }
+
+pub inline spec fn Bound.nearer(self, other: Bound) -> Bound {
+  if other.below(self) { other } else { self }
+}
+
+pub inline spec fn Bound.plus(self, other: Bound) -> Bound {
+  if self is :at(mine) and other is :at(theirs) { :at(mine.plus(theirs)) } else { :endless }
+}
+
+pub inline spec fn Bound.shifted(self, exponent: Ratio) -> Bound { @plus(:at(exponent)) }
+
+// The exponent that a bound is at, to pass to `in_common_units`.
+pub inline spec fn Bound.point(self) -> Ratio {
+  if self is :at(point) { point } else { Ratio.zero() }
+}

@@ -1,0 +1,128 @@
+// Finite sums of powers of ε, for claims. A Series has any number of terms, and knows them all, so
+// it's what the package's results are judged against. None of this is compiled.
+
+import ./bound { Bound }
+import ./ratio { Ratio, in_common_units }
+
+// Each series has only one form, so `==` compares values.
+pub spec type Series { lead: Lead? }
+
+spec type Lead { coefficient: Ratio, exponent: Ratio, rest: Series }
+  claim @coefficient != Ratio.zero()
+  claim if @rest.lead is some(next) { @exponent.below(next.exponent) }
+
+// The coefficient of ε^exponent.
+pub spec fn Series.at(self, exponent: Ratio) -> Ratio {
+  opaque
+  lead = @lead else return Ratio.zero()
+  if lead.exponent == exponent { lead.coefficient } else { lead.rest.at(exponent) }
+}
+
+// The exponent of the largest term. For zero, which has none, it's :endless.
+pub spec fn Series.start(self) -> Bound {
+  opaque
+  if @lead is some(lead) { :at(lead.exponent) } else { :endless }
+}
+
+pub spec fn Series.zero() -> Series { Series { lead: none } }
+
+pub proof fn starts_with_a_term(a: Series) {
+  about a.start()
+  claim if a.start() is :at(first) { a.at(first) != Ratio.zero() }
+  claim (a.start() is :endless) == (a == Series.zero())
+}
+
+pub proof fn has_nothing_before_its_start(a: Series, e: Ratio) {
+  about a.at(e)
+  claim if a.start().covers(e) { a.at(e) == Ratio.zero() }
+
+  if a.lead is some(lead) { has_nothing_before_its_start(lead.rest, e) }
+}
+
+pub proof fn equal_by_terms(a: Series, b: Series) {
+  require every e: Ratio { a.at(e) == b.at(e) }
+  claim a == b
+
+  prove a.at(a.start().point()) == b.at(a.start().point())
+  prove a.at(b.start().point()) == b.at(b.start().point())
+  prove a.start() == b.start()
+
+  if a.lead is some(x) and b.lead is some(y) {
+    prove every e: Ratio { x.rest.at(e) == y.rest.at(e) } by { prove a.at(e) == b.at(e) }
+    equal_by_terms(x.rest, y.rest)
+  }
+}
+
+// Returns the series plus coefficient × ε^exponent.
+spec fn Series.with_term(self, coefficient: Ratio, exponent: Ratio) -> Series {
+  opaque
+
+  claim @start().nearer(:at(exponent)).at_most(result.start())
+  claim every e: Ratio {
+    result.at(e) == if e == exponent { @at(e).plus(coefficient) } else { @at(e) }
+  }
+
+  if coefficient == Ratio.zero() { return self }
+  if @lead is some(lead) and not exponent.below(lead.exponent) {
+    if exponent != lead.exponent {
+      return Series { lead: Lead { ..lead, rest: lead.rest.with_term(coefficient, exponent) } }
+    }
+
+    total = lead.coefficient.plus(coefficient)
+    return if total == Ratio.zero() {
+      lead.rest
+    } else {
+      Series { lead: Lead { ..lead, coefficient: total } }
+    }
+  }
+
+  Series { lead: Lead { coefficient, exponent, rest: self } }
+}
+
+// Returns coefficient × ε^exponent.
+pub spec fn Series.term(coefficient: Ratio, exponent: Ratio) -> Series {
+  opaque
+
+  claim every e: Ratio {
+    result.at(e) == if e == exponent { coefficient } else { Ratio.zero() }
+  }
+
+  claim result.start() == if coefficient == Ratio.zero() { :endless } else { :at(exponent) }
+
+  Series.zero().with_term(coefficient, exponent)
+}
+
+pub spec fn Series.plus(self, other: Series) -> Series {
+  opaque
+
+  claim every e: Ratio { result.at(e) == @at(e).plus(other.at(e)) }
+
+  lead = @lead else return other
+  lead.rest.plus(other).with_term(lead.coefficient, lead.exponent)
+}
+
+pub spec fn Series.neg(self) -> Series {
+  opaque
+
+  claim every e: Ratio { result.at(e) == @at(e).neg() }
+
+  lead = @lead else return self
+  lead.rest.neg().with_term(lead.coefficient.neg(), lead.exponent)
+}
+
+pub inline spec fn Series.minus(self, other: Series) -> Series { @plus(other.neg()) }
+
+// Multiplies each term by coefficient × ε^exponent.
+spec fn Series.scaled(self, coefficient: Ratio, exponent: Ratio) -> Series {
+  opaque
+  lead = @lead else return self
+  lead.rest.scaled(coefficient, exponent)
+    .with_term(coefficient.times(lead.coefficient), exponent.plus(lead.exponent))
+}
+
+// Multiplies every term of one series by every term of the other, and adds those up.
+pub spec fn Series.times(self, other: Series) -> Series {
+  opaque
+  lead = @lead else return self
+  other.scaled(lead.coefficient, lead.exponent).plus(lead.rest.times(other))
+}
