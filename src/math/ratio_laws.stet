@@ -101,15 +101,15 @@ pub proof fn times_distributes(a: Ratio, b: Ratio, c: Ratio) {
 // `in_common_units` has named some ratios, each sum of them is a whole count of one small unit.
 
 // The unit is 1/`per_one`.
-spec type Unit { per_one: Int }
+pub spec type Unit { per_one: Int }
   claim @per_one > 0
 
-spec fn Unit.count(self, a: Ratio) -> Int {
+pub spec fn Unit.count(self, a: Ratio) -> Int {
   opaque
   a.p() * @per_one / a.q()
 }
 
-spec fn Unit.measures(self, a: Ratio) -> Bool {
+pub spec fn Unit.measures(self, a: Ratio) -> Bool {
   opaque
   a.is_ratio(@count(a), @per_one)
 }
@@ -156,7 +156,7 @@ pub proof fn counts_compare(unit: Unit, a: Ratio, b: Ratio) {
   }
 }
 
-spec fn common_unit(ratios: [Ratio]) -> Unit {
+pub spec fn common_unit(ratios: [Ratio]) -> Unit {
   opaque
   first = ratios.first() else return Unit { per_one: 1 }
   Unit { per_one: first.q() * common_unit(ratios[1..]).per_one }

@@ -1,6 +1,8 @@
 // Finite sums of powers of ε, for claims. A Series has any number of terms, and knows them all, so
 // it's what the package's results are judged against. None of this is compiled.
 
+part series_laws
+
 import ./bound { Bound }
 import ./ratio { Ratio, in_common_units }
 
@@ -53,6 +55,17 @@ pub proof fn equal_by_terms(a: Series, b: Series) {
   }
 }
 
+proof fn read_at(a: Series, e: Ratio) {
+  claim if a.lead is some(lead) {
+    a.at(e) == (if e == lead.exponent { lead.coefficient } else { lead.rest.at(e) })
+      and lead.rest.at(lead.exponent) == Ratio.zero()
+  } else {
+    a.at(e) == Ratio.zero()
+  }
+
+  if a.lead is some(lead) { has_nothing_before_its_start(lead.rest, lead.exponent) }
+}
+
 // Returns the series plus coefficient × ε^exponent.
 spec fn Series.with_term(self, coefficient: Ratio, exponent: Ratio) -> Series {
   opaque
@@ -60,6 +73,9 @@ spec fn Series.with_term(self, coefficient: Ratio, exponent: Ratio) -> Series {
   claim @start().nearer(:at(exponent)).at_most(result.start())
   claim every e: Ratio {
     result.at(e) == if e == exponent { @at(e).plus(coefficient) } else { @at(e) }
+  } by {
+    read_at(self, e)
+    read_at(result, e)
   }
 
   if coefficient == Ratio.zero() { return self }
@@ -92,10 +108,23 @@ pub spec fn Series.term(coefficient: Ratio, exponent: Ratio) -> Series {
   Series.zero().with_term(coefficient, exponent)
 }
 
+pub spec fn Series.one() -> Series { Series.term(Ratio.one(), Ratio.zero()) }
+
+// The coefficient of the largest term.
+pub inline spec fn Series.leading(self) -> Ratio { @at(@start().point()) }
+
+// Whether two series have the same terms before the bound.
+pub spec fn Series.agrees_with(self, other: Series, bound: Bound) -> Bool {
+  opaque
+  every e: Ratio {
+    if bound.covers(e) { @at(e) == other.at(e) }
+  }
+}
+
 pub spec fn Series.plus(self, other: Series) -> Series {
   opaque
 
-  claim every e: Ratio { result.at(e) == @at(e).plus(other.at(e)) }
+  claim every e: Ratio { result.at(e) == @at(e).plus(other.at(e)) } by { read_at(self, e) }
 
   lead = @lead else return other
   lead.rest.plus(other).with_term(lead.coefficient, lead.exponent)
@@ -104,7 +133,7 @@ pub spec fn Series.plus(self, other: Series) -> Series {
 pub spec fn Series.neg(self) -> Series {
   opaque
 
-  claim every e: Ratio { result.at(e) == @at(e).neg() }
+  claim every e: Ratio { result.at(e) == @at(e).neg() } by { read_at(self, e) }
 
   lead = @lead else return self
   lead.rest.neg().with_term(lead.coefficient.neg(), lead.exponent)
