@@ -1,11 +1,14 @@
 // The number type, and the ways to make one and to read its terms.
 
-part notation, order, powers, products, sums
+part meaning, notation, order, powers, products, sums
 
 import ./fraction { Fraction }
+import ./math/bound { Bound }
+import ./math/ratio { Ratio, in_common_units }
+import ./math/series { Series, regroup }
 import ./problem { Problem }
 import ./product_queue { ProductQueue }
-import ./term { Horizon, Term }
+import ./term { Horizon, Term, in_order, split_first, split_last, start_of, sum_of }
 
 pub type TermCount = Int where it >= 1
 
@@ -43,6 +46,9 @@ pub fn Number.omega() -> Number { Number.term(Fraction(1), Fraction(-1)) }
 
 // Returns coefficient × ε^exponent.
 pub fn Number.term(coefficient: Fraction, exponent: Fraction) -> Number {
+  claim result.is_exactly(Series.term(coefficient.value(), exponent.value()))
+  claim result.chosen_terms is none
+
   known: List<Term> = if coefficient.is_zero() { [] } else { [Term { coefficient, exponent }] }
   Number { known, horizon: :endless, chosen_terms: none }
 }
@@ -53,8 +59,19 @@ pub fn Number.unknown(exponent: Fraction) -> Number { Number.blank(:at(exponent)
 // Returns this number with at most `count` leading terms. What's computed from it keeps that many
 // too, and if both operands have a count of their own, the larger one.
 pub fn Number.keeping(self, count: TermCount) -> Number {
+  claim result.is_cut_from(@series(), @end())
+  claim result.chosen_terms == count
+
   var kept = Number.blank(@horizon, count)
-  for term in @known { kept.append(term) }
+  for at, term in @known {
+    invariant kept.chosen_terms == count
+    invariant kept.is_building(@series(), @end(), sum_of(@known[at..]))
+
+    spec before = kept
+    kept.append(term)
+    proof append_from(before, kept, @series(), @end(), @known, at)
+  }
+
   kept
 }
 
@@ -87,6 +104,9 @@ fn Number.joint_choice(self, other: Number) -> TermCount? {
 
 // A result starts with no terms, and gets them from `append`.
 fn Number.blank(take horizon: Horizon, chosen_terms: TermCount?) -> Number {
+  claim result.series() == Series.zero() and result.end() == horizon.value()
+  claim result.chosen_terms == chosen_terms
+
   Number { known: [], horizon, chosen_terms }
 }
 
@@ -97,6 +117,7 @@ fn Number.append(edit self, take term: Term) {
 
   claim @known == if is_due and has_room { old @known + [old term] } else { old @known }
   claim @horizon == if is_due and not has_room { :at((old term).exponent) } else { old @horizon }
+  claim @follows(old self, term) by { split_last(old @known, term) }
 
   if @known.last() is some(last) and last.exponent.compare(term.exponent) >= 0 {
     panic("terms are worked out from the largest to the smallest")

@@ -1,6 +1,9 @@
 // The two things that a number is made of: its terms, and the point where they stop being known.
 
 import ./fraction { Fraction }
+import ./math/bound { Bound }
+import ./math/ratio { Ratio }
+import ./math/series { Series, regroup }
 import ./problem { Problem }
 
 // coefficient × ε^exponent. The larger the exponent, the smaller the term.
@@ -10,6 +13,8 @@ pub spec fn Term.matches(self, other: Term) -> Bool {
   @exponent.matches(other.exponent) and @coefficient.matches(other.coefficient)
 }
 
+internal spec fn Term.value(self) -> Series { Series.term(@coefficient.value(), @exponent.value()) }
+
 pub fn Term.is_same_as(self, other: Term) -> Bool {
   claim result == @matches(other)
 
@@ -17,6 +22,10 @@ pub fn Term.is_same_as(self, other: Term) -> Bool {
 }
 
 pub fn Term.neg(self) -> Term {
+  claim result.value() == @value().neg() by {
+    series.equal_where_they_would_differ(result.value(), @value().neg())
+  }
+
   Term { coefficient: @coefficient.neg(), exponent: @exponent }
 }
 
@@ -32,6 +41,53 @@ pub fn Term.inverse(self) -> Term fails Problem {
   Term { coefficient: Fraction(1).div(@coefficient), exponent: @exponent.neg() }
 }
 
+internal spec fn sum_of(terms: [Term]) -> Series {
+  opaque
+  if terms.is_empty() { Series.zero() } else { terms[0].value().plus(sum_of(terms[1..])) }
+}
+
+// Whether the terms go from the largest to the smallest.
+internal spec fn in_order(terms: [Term]) -> Bool {
+  every j in 0..terms.size {
+    every i in 0..j { terms[i].exponent.below(terms[j].exponent) }
+  }
+}
+
+// The exponent of the first term.
+internal inline spec fn start_of(terms: [Term]) -> Bound {
+  if terms.is_empty() { :endless } else { :at(terms[0].exponent.value()) }
+}
+
+internal proof fn split_first(terms: [Term]) {
+  require in_order(terms)
+  claim start_of(terms).at_most(sum_of(terms).start())
+  claim if terms.is_empty() {
+    sum_of(terms) == Series.zero()
+  } else {
+    sum_of(terms) == terms[0].value().plus(sum_of(terms[1..]))
+      and in_order(terms[1..])
+      and start_of(terms).below(sum_of(terms[1..]).start())
+  }
+
+  if not terms.is_empty() { split_first(terms[1..]) }
+}
+
+internal proof fn split_last(terms: [Term], last: Term) {
+  claim sum_of(terms + [last]) == sum_of(terms).plus(last.value())
+
+  if not terms.is_empty() {
+    split_last(terms[1..], last)
+    prove (terms + [last])[1..] == terms[1..] + [last]
+    prove sum_of(terms + [last]) == terms[0].value().plus(sum_of(terms[1..] + [last]))
+    prove sum_of(terms) == terms[0].value().plus(sum_of(terms[1..]))
+    regroup(sum_of(terms + [last]), sum_of(terms).plus(last.value()), [
+      terms[0].value(),
+      sum_of(terms[1..]),
+      last.value(),
+    ])
+  }
+}
+
 // Where knowledge ends. `:at(k)` says that nothing is known about the terms whose exponent is k or
 // more, and is written O(ε^k).
 pub type Horizon = at(Fraction) | endless
@@ -43,9 +99,14 @@ pub spec fn Horizon.knows(self, exponent: Fraction) -> Bool {
   }
 }
 
+internal spec fn Horizon.value(self) -> Bound {
+  if self is :at(end) { :at(end.value()) } else { :endless }
+}
+
 // Whether the term with this exponent is known.
 pub fn Horizon.covers(self, exponent: Fraction) -> Bool {
   claim result == @knows(exponent)
+  claim result == @value().covers(exponent.value())
 
   match self {
     :at(end) => exponent.compare(end) < 0
@@ -55,11 +116,15 @@ pub fn Horizon.covers(self, exponent: Fraction) -> Bool {
 
 // Returns the horizon that knows only what both of these do.
 pub fn Horizon.nearer(self, other: Horizon) -> Horizon {
+  claim result.value() == @value().nearer(other.value())
+
   if other is :at(end) and @covers(end) { other } else { self }
 }
 
 // Returns where knowledge ends after a multiplication by ε^exponent.
 pub fn Horizon.shifted(self, exponent: Fraction) -> Horizon {
+  claim result.value() == @value().shifted(exponent.value())
+
   match self {
     :at(end) => :at(end.add(exponent))
     :endless => :endless
