@@ -29,6 +29,15 @@ internal spec fn Number.is_cut_from(self, exact: Series, limit: Bound) -> Bool {
   @stops_at(exact.minus(@series()).start(), limit)
 }
 
+// Whether the number has the count that an operand chose, or the larger if both did.
+internal spec fn Number.inherits_count(self, a: Number, b: Number) -> Bool {
+  if a.chosen_terms is some(mine) and b.chosen_terms is some(theirs) {
+    @chosen_terms == max(mine, theirs)
+  } else {
+    @chosen_terms == (a.chosen_terms else b.chosen_terms)
+  }
+}
+
 // Whether this is what `before` becomes when it's given the term.
 spec fn Number.follows(self, before: Number, term: Term) -> Bool {
   exponent = term.exponent.value()

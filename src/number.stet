@@ -1,6 +1,6 @@
 // The number type, and the ways to make one and to read its terms.
 
-part meaning, notation, order, powers, products, sums
+part exactness, meaning, notation, order, powers, products, sums
 
 import ./fraction { Fraction }
 import ./math/bound { Bound }
@@ -8,7 +8,7 @@ import ./math/ratio { Ratio, in_common_units }
 import ./math/series { Series, regroup }
 import ./problem { Problem }
 import ./product_queue { ProductQueue }
-import ./term { Horizon, Term, in_order, split_first, split_last, start_of, sum_of }
+import ./term { Horizon, Term, in_order, negate_each, split_first, split_last, start_of, sum_of }
 
 pub type TermCount = Int where it >= 1
 

@@ -88,6 +88,20 @@ internal proof fn split_last(terms: [Term], last: Term) {
   }
 }
 
+internal proof fn negate_each(terms: [Term], negated: [Term]) {
+  require negated.size == terms.size
+  require every i in 0..terms.size { negated[i].value() == terms[i].value().neg() }
+  claim sum_of(negated) == sum_of(terms).neg()
+
+  if not terms.is_empty() { negate_each(terms[1..], negated[1..]) }
+  series.equal_where_they_would_differ(sum_of(negated), sum_of(terms).neg())
+  if not terms.is_empty() {
+    prove sum_of(terms) == terms[0].value().plus(sum_of(terms[1..]))
+    prove sum_of(negated) == negated[0].value().plus(sum_of(negated[1..]))
+    regroup(sum_of(negated), sum_of(terms).neg(), [terms[0].value(), sum_of(terms[1..])])
+  }
+}
+
 // Where knowledge ends. `:at(k)` says that nothing is known about the terms whose exponent is k or
 // more, and is written O(ε^k).
 pub type Horizon = at(Fraction) | endless

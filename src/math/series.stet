@@ -108,7 +108,9 @@ pub spec fn Series.term(coefficient: Ratio, exponent: Ratio) -> Series {
   Series.zero().with_term(coefficient, exponent)
 }
 
-pub spec fn Series.one() -> Series { Series.term(Ratio.one(), Ratio.zero()) }
+pub spec fn Series.constant(value: Ratio) -> Series { Series.term(value, Ratio.zero()) }
+pub spec fn Series.one() -> Series { Series.constant(Ratio.one()) }
+pub spec fn Series.epsilon() -> Series { Series.term(Ratio.one(), Ratio.one()) }
 
 // The coefficient of the largest term.
 pub inline spec fn Series.leading(self) -> Ratio { @at(@start().point()) }

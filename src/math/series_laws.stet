@@ -101,6 +101,15 @@ pub proof fn start_of_negation(a: Series) {
   regroup(a.neg().neg(), a, [a])
 }
 
+pub proof fn zero_difference(a: Series, b: Series) {
+  about a.plus(b.neg()).start()
+  claim (a.minus(b) == Series.zero()) == (a == b)
+
+  equal_where_they_would_differ(a, b)
+  regroup(a.minus(a), Series.zero(), [a])
+  regroup(a, b, [a, b])
+}
+
 // Two series agree until their difference starts.
 pub proof fn agreement(a: Series, b: Series, bound: Bound) {
   about a.agrees_with(b, bound)
