@@ -8,7 +8,9 @@ import ./math/ratio { Ratio, in_common_units }
 import ./math/series { Series, regroup }
 import ./problem { Problem }
 import ./product_queue { ProductQueue }
-import ./term { Horizon, Term, in_order, negate_each, split_first, split_last, start_of, sum_of }
+import ./term {
+  Horizon, Term, in_order, multiply_each, negate_each, split_first, split_last, start_of, sum_of,
+}
 
 pub type TermCount = Int where it >= 1
 

@@ -12,6 +12,7 @@ pub fn Number.pow(self, exponent: Fraction) -> Number fails Problem {
   // The number is leading × (1 + u), where u is infinitesimal.
   inverse = leading.inverse()
   u = @known[1..].map(term => term.mul(inverse))
+  proof multiply_each(@known[1..], inverse, u)
   start = Term {
     coefficient: leading.coefficient.pow(exponent),
     exponent: leading.exponent.mul(exponent),

@@ -30,6 +30,17 @@ pub fn Term.neg(self) -> Term {
 }
 
 pub fn Term.mul(self, other: Term) -> Term {
+  claim result.value() == @value().times(other.value()) by {
+    series.product_of_terms(
+      @coefficient.value(),
+      @exponent.value(),
+      other.coefficient.value(),
+      other.exponent.value(),
+    )
+  }
+
+  claim result.exponent.value() == @exponent.value().plus(other.exponent.value())
+
   Term { coefficient: @coefficient.mul(other.coefficient), exponent: @exponent.add(other.exponent) }
 }
 
@@ -99,6 +110,34 @@ internal proof fn negate_each(terms: [Term], negated: [Term]) {
     prove sum_of(terms) == terms[0].value().plus(sum_of(terms[1..]))
     prove sum_of(negated) == negated[0].value().plus(sum_of(negated[1..]))
     regroup(sum_of(negated), sum_of(terms).neg(), [terms[0].value(), sum_of(terms[1..])])
+  }
+}
+
+internal proof fn multiply_each(terms: [Term], factor: Term, products: [Term]) {
+  require in_order(terms), products.size == terms.size
+  require every i in 0..terms.size {
+    products[i].value() == terms[i].value().times(factor.value())
+      and products[i].exponent.value() == terms[i].exponent.value().plus(factor.exponent.value())
+  }
+
+  claim in_order(products)
+  claim sum_of(products) == sum_of(terms).times(factor.value())
+
+  prove every j in 0..terms.size {
+    every i in 0..j { products[i].exponent.below(products[j].exponent) }
+  } by {
+    ratio.in_common_units([
+      terms[i].exponent.value(),
+      terms[j].exponent.value(),
+      factor.exponent.value(),
+    ])
+  }
+
+  split_first(terms)
+  split_first(products)
+  if not terms.is_empty() {
+    multiply_each(terms[1..], factor, products[1..])
+    series.times_distributes(factor.value(), terms[0].value(), sum_of(terms[1..]))
   }
 }
 

@@ -82,6 +82,12 @@ pub proof fn plus_commutes(a: Series, b: Series) {
   regroup(a.plus(b), a, [a, b])
 }
 
+pub proof fn plus_associates(a: Series, b: Series, c: Series) {
+  claim a.plus(b).plus(c) == a.plus(b.plus(c))
+
+  regroup(a.plus(b).plus(c), a.plus(b.plus(c)), [a, b, c])
+}
+
 pub proof fn start_of_sum(a: Series, b: Series) {
   about a.plus(b).start()
   claim a.start().nearer(b.start()).at_most(a.plus(b).start())
