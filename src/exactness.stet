@@ -51,6 +51,58 @@ internal proof fn sums_are_exact(a: Number, b: Number, x: Series, y: Series) {
   }
 }
 
+internal proof fn products_are_exact(a: Number, b: Number, x: Series, y: Series) {
+  require a.describes(x), b.describes(y)
+
+  claim if a.mul(b) returns product { product.describes(x.times(y)) }
+
+  if a.mul(b) returns product {
+    limit = a.end().plus(b.start()).nearer(b.end().plus(a.start()))
+    products_agree(a, b, x, y)
+    cut_describes(product, a.series().times(b.series()), limit, x.times(y))
+  }
+}
+
+// AB - xy is B(A - x) + x(B - y), and each of those starts at the limit or after it.
+proof fn products_agree(a: Number, b: Number, x: Series, y: Series) {
+  require a.describes(x), b.describes(y)
+
+  spec (known_a, known_b) = (a.series(), b.series())
+  claim known_a.times(known_b)
+    .agrees_with(x.times(y), a.end().plus(b.start()).nearer(b.end().plus(a.start())))
+
+  (first, second) = (known_b.times(known_a.minus(x)), x.times(known_b.minus(y)))
+  true_value_starts_late(a, x)
+  series.product_starts_after(known_b, b.start(), known_a.minus(x), a.end())
+  series.product_starts_after(x, a.start(), known_b.minus(y), b.end())
+  prove known_a.times(known_b).minus(x.times(y)) == first.plus(second) by {
+    series.times_difference(known_b, known_a, x)
+    series.times_difference(x, known_b, y)
+    regroup(known_a.times(known_b).minus(x.times(y)), first.plus(second), [
+      known_a.times(known_b),
+      x.times(known_b),
+      x.times(y),
+    ])
+  }
+}
+
+proof fn true_value_starts_late(number: Number, truth: Series) {
+  require number.describes(truth)
+  claim number.start().at_most(truth.start())
+  claim if not number.known.is_empty() {
+    truth.start() == number.series().start() and truth.leading() == number.series().leading()
+  }
+
+  starts_with_its_first_term(number)
+  prove if number.end().covers(truth.start().point()) {
+    number.series().at(truth.start().point()) == truth.leading()
+  }
+
+  prove if not number.known.is_empty() {
+    truth.at(number.series().start().point()) == number.series().leading()
+  }
+}
+
 proof fn cut_describes(number: Number, exact: Series, limit: Bound, truth: Series) {
   require number.is_cut_from(exact, limit), exact.agrees_with(truth, limit)
   claim number.describes(truth)

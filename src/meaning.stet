@@ -8,6 +8,9 @@ internal spec fn Number.series(self) -> Series { sum_of(@known) }
 // Where knowledge ends.
 internal spec fn Number.end(self) -> Bound { @horizon.value() }
 
+// The lowest exponent at which the number can have a term, known or not.
+internal spec fn Number.start(self) -> Bound { @series().start().nearer(@end()) }
+
 // Whether the number could stand for this true value.
 internal spec fn Number.describes(self, truth: Series) -> Bool {
   @series().agrees_with(truth, @end())
@@ -113,4 +116,14 @@ proof fn split_at(terms: [Term], at: Int) {
 
   split_first(terms[at..])
   prove if at < terms.size { terms[at..][1..] == terms[at + 1..] }
+}
+
+proof fn starts_with_its_first_term(number: Number) {
+  claim number.series().start() == start_of(number.known)
+  claim if number.known.first() is some(first) {
+    number.series().leading() == first.coefficient.value()
+      and number.end().covers(first.exponent.value())
+  }
+
+  split_first(number.known)
 }

@@ -2,12 +2,39 @@
 
 part of number
 
+// Each operand's unknown terms are multiplied by the other operand, so a product is known up to the
+// largest term that they could make.
 pub fn Number.mul(self, other: Number) -> Number {
+  spec exact = @series().times(other.series())
+  spec limit = @end().plus(other.start()).nearer(other.end().plus(@start()))
+
+  claim result.is_cut_from(exact, limit)
+  claim result.inherits_count(self, other)
+
   horizon = other.scale(@horizon).nearer(@scale(other.horizon))
   var product = Number.blank(horizon, @joint_choice(other))
   var pending = ProductQueue()
-  for term in @known { pending.add(term, other.known) }
-  while pending.pop(product.horizon) is some(term) { product.append(term) }
+  for at, term in @known {
+    invariant pending.total() == sum_of(@known[..at]).times(other.series())
+
+    pending.add(term, other.known)
+    proof {
+      split_last(@known[..at], term)
+      prove @known[..at + 1] == @known[..at] + [term]
+      series.times_distributes(other.series(), sum_of(@known[..at]), term.value())
+    }
+  }
+
+  prove @known[..@known.size] == @known
+  while pending.pop(product.horizon) is some(term) {
+    invariant product.inherits_count(self, other)
+    invariant product.is_building(exact, limit, pending.total())
+
+    spec (before, given) = (product, term)
+    product.append(term)
+    proof append_next(before, product, exact, limit, given, pending.total())
+  }
+
   product
 }
 
@@ -42,6 +69,8 @@ fn Number.problem_as_divisor(self) -> Problem {
 
 // Returns where knowledge ends once the terms beyond a horizon are multiplied by this number.
 fn Number.scale(self, horizon: Horizon) -> Horizon {
+  claim result.value() == horizon.value().plus(@start()) by { starts_with_its_first_term(self) }
+
   if @known.first() is some(leading) { return horizon.shifted(leading.exponent) }
   match @horizon {
     :at(end) => horizon.shifted(end)

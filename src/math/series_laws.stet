@@ -315,3 +315,11 @@ pub proof fn start_of_product(a: Series, b: Series) {
     prove a.leading() == coefficient
   }
 }
+
+pub proof fn product_starts_after(a: Series, a_bound: Bound, b: Series, b_bound: Bound) {
+  require a_bound.at_most(a.start()), b_bound.at_most(b.start())
+  claim a_bound.plus(b_bound).at_most(a.times(b).start())
+
+  start_of_product(a, b)
+  in_common_units([a_bound.point(), b_bound.point(), a.start().point(), b.start().point()])
+}
