@@ -63,6 +63,83 @@ internal proof fn products_are_exact(a: Number, b: Number, x: Series, y: Series)
   }
 }
 
+// The true quotient may have no end, so it's given by any series that's long enough: one whose
+// product with the divisor is the dividend as far as the quotient's known terms could show.
+internal proof fn quotients_are_exact(a: Number, b: Number, x: Series, y: Series, truth: Series) {
+  require a.describes(x), b.describes(y)
+
+  claim if a.div(b) returns quotient {
+    reach = quotient.end().plus(y.start())
+    y != Series.zero()
+      and x.agrees_with(quotient.series().times(y), reach)
+      and (quotient.describes(truth) or not x.agrees_with(truth.times(y), reach))
+  }
+
+  if a.div(b) returns quotient {
+    true_value_starts_late(b, y)
+    starts_with_its_first_term(b)
+    quotient_multiplies_back(a, b, x, y, quotient)
+    if x.agrees_with(truth.times(y), quotient.end().plus(y.start())) {
+      series.factor_cancels(quotient.series(), truth, y, x, quotient.end())
+    }
+  }
+}
+
+// x - Qy is (A - QB) - (A - x) + Q(B - y), and each of those starts late enough.
+proof fn quotient_multiplies_back(a: Number, b: Number, x: Series, y: Series, quotient: Number) {
+  spec (v, q) = (b.start().point(), quotient.series())
+  spec remainder = a.series().minus(q.times(b.series()))
+
+  require a.describes(x), b.describes(y), not b.known.is_empty()
+  require quotient.stops_at(
+    remainder.start().shifted(v.neg()),
+    a.end().shifted(v.neg()).nearer(b.end().shifted(v.neg().plus(v.neg())).plus(a.start())),
+  )
+
+  claim x.agrees_with(q.times(y), quotient.end().shifted(v))
+
+  reach = quotient.end().shifted(v)
+  starts_with_its_first_term(b)
+  starts_with_its_first_term(quotient)
+  prove reach.at_most(remainder.start()) by {
+    bound.shift_back(quotient.end(), remainder.start(), v)
+  }
+
+  prove reach.at_most(a.end()) by { bound.shift_back(quotient.end(), a.end(), v) }
+  if q != Series.zero() {
+    series.start_of_product(q, b.series())
+    prove q.times(b.series()).start().below(reach) by {
+      in_common_units([q.start().point(), quotient.end().point(), v])
+    }
+
+    prove a.series().start() == q.start().shifted(v)
+    starts_with_its_first_term(a)
+    prove a.start() == q.start().shifted(v)
+    prove reach.at_most(q.start().plus(b.end())) by {
+      scaled_end = b.end().shifted(v.neg().plus(v.neg())).plus(q.start().shifted(v))
+      prove quotient.end().at_most(scaled_end)
+      prove scaled_end == q.start().plus(b.end()).shifted(v.neg()) by {
+        (k, l) = (b.end().point(), q.start().point())
+        ratio.plus_associates(v.neg(), v.neg(), v)
+        ratio.plus_swaps(k, v.neg().plus(v.neg()), l, v)
+      }
+
+      bound.shift_back(quotient.end(), q.start().plus(b.end()), v)
+    }
+
+    series.product_starts_after(q, q.start(), b.series().minus(y), b.end())
+  }
+
+  series.times_difference(q, b.series(), y)
+  prove reach.at_most(q.times(b.series().minus(y)).start()) by {
+    series.agreement(b.series(), y, b.end())
+  }
+
+  series.agreement(q.times(b.series()), q.times(y), reach)
+  series.agreement_chains(a.series(), q.times(b.series()), q.times(y), reach)
+  series.agreement_chains(x, a.series(), q.times(y), reach)
+}
+
 // AB - xy is B(A - x) + x(B - y), and each of those starts at the limit or after it.
 proof fn products_agree(a: Number, b: Number, x: Series, y: Series) {
   require a.describes(x), b.describes(y)

@@ -88,6 +88,36 @@ proof fn append_next(
   regroup(term.value().plus(rest).minus(term.value()), rest, [term.value(), rest])
 }
 
+// The same for a quotient or a power, where each term that's found adds smaller ones to the queue.
+proof fn append_with_feedback(
+  before: Number,
+  after: Number,
+  term: Term,
+  limit: Bound,
+  lacked: Series,
+  lacking: Series,
+  popped: Series,
+  rest: Series,
+  feedback: Series,
+) {
+  spec exponent = term.exponent.value()
+
+  require before.awaits(lacked, limit, popped.plus(rest)), after.follows(before, term)
+  require term.coefficient.value() != Ratio.zero(), popped.start() == :at(exponent)
+  require before.end().covers(exponent),
+    rest.start().covers(exponent),
+    feedback.start().covers(exponent)
+  require if after.series() == before.series() { lacking == lacked }
+  require if after.series() == before.series().plus(term.value()) {
+    lacking == lacked.minus(popped).plus(feedback)
+  }
+
+  claim after.awaits(lacking, limit, rest.plus(feedback))
+
+  prove popped.plus(rest).start() == :at(exponent)
+  regroup(popped.plus(rest).minus(popped), rest, [popped, rest])
+}
+
 proof fn append_from(
   before: Number,
   after: Number,

@@ -41,10 +41,30 @@ pub fn Number.mul(self, other: Number) -> Number {
 // Returns the quotient, which is exact if both numbers are and the division comes out even within
 // the terms that are kept. It fails with :undecided if the divisor may be zero.
 pub fn Number.div(self, divisor: Number) -> Number fails Problem {
+  spec shift = divisor.start().point().neg()
+  spec limit = @end().shifted(shift).nearer(divisor.end().shifted(shift.plus(shift)).plus(@start()))
+
   claim fails == divisor.terms().is_empty()
+  claim if fails problem {
+    problem == if divisor.is_exact() { :division_by_zero } else { :undecided }
+  }
+
+  // The quotient's first wrong or missing term would be the remainder's first, over the divisor's.
+  claim if succeeds {
+    result.stops_at(
+      @series().minus(result.series().times(divisor.series())).start().shifted(shift),
+      limit,
+    )
+  }
+
+  claim if succeeds { result.inherits_count(self, divisor) }
 
   leading = divisor.known.first() else fail divisor.problem_as_divisor()
   inverse = leading.inverse()
+  proof {
+    starts_with_its_first_term(divisor)
+    ratio.doubling(shift)
+  }
 
   // If b is off by d, then 1/b is off by about d/b².
   inverse_horizon = divisor.horizon.shifted(inverse.exponent.mul(Fraction(2)))
@@ -54,12 +74,88 @@ pub fn Number.div(self, divisor: Number) -> Number fails Problem {
   // This is long division, with the remainder kept divided by the divisor's leading term.
   var remainder = ProductQueue()
   remainder.add(inverse, @known)
+  prove remainder.total() == scaled_remainder(self, divisor, inverse, Series.zero())
   while remainder.pop(quotient.horizon) is some(term) {
+    invariant quotient.inherits_count(self, divisor)
+    invariant quotient.awaits(
+      scaled_remainder(self, divisor, inverse, quotient.series()),
+      limit,
+      remainder.total(),
+    )
+
+    spec (before, given, rest) = (quotient, term, remainder.total())
     remainder.add(term.mul(inverse).neg(), divisor.known[1..])
     quotient.append(term)
+    proof division_step(self, divisor, inverse, limit, before, quotient, given, rest)
   }
 
+  proof series.start_of_product(
+    inverse.value(),
+    @series().minus(quotient.series().times(divisor.series())),
+  )
+  prove inverse.value().start() == :at(shift)
   quotient
+}
+
+spec fn scaled_remainder(a: Number, b: Number, inverse: Term, quotient: Series) -> Series {
+  inverse.value().times(a.series().minus(quotient.times(b.series())))
+}
+
+proof fn division_step(
+  a: Number,
+  b: Number,
+  inverse: Term,
+  limit: Bound,
+  before: Number,
+  after: Number,
+  term: Term,
+  rest: Series,
+) {
+  require not b.known.is_empty(), inverse.value().times(b.known[0].value()) == Series.one()
+  require inverse.exponent.value() == b.known[0].exponent.value().neg()
+  require before.awaits(
+    scaled_remainder(a, b, inverse, before.series()),
+    limit,
+    term.value().plus(rest),
+  )
+  require term.coefficient.value() != Ratio.zero(), after.follows(before, term)
+  require before.end().covers(term.exponent.value()), rest.start().covers(term.exponent.value())
+
+  spec feedback = term.value().times(inverse.value()).neg().times(sum_of(b.known[1..]))
+  claim after.awaits(scaled_remainder(a, b, inverse, after.series()), limit, rest.plus(feedback))
+
+  (t, i, q) = (term.value(), inverse.value(), before.series())
+  (first, tail) = (b.known[0].value(), sum_of(b.known[1..]))
+  (lacked, lacking) =
+    (scaled_remainder(a, b, inverse, q), scaled_remainder(a, b, inverse, after.series()))
+  split_first(b.known)
+  prove feedback.start().covers(term.exponent.value()) by {
+    series.product_starts_after(t, :at(term.exponent.value()), i, :at(inverse.exponent.value()))
+    series.product_starts_after(
+      t.times(i).neg(),
+      :at(term.exponent.value().plus(inverse.exponent.value())),
+      tail,
+      tail.start(),
+    )
+    in_common_units([term.exponent.value(), b.known[0].exponent.value(), tail.start().point()])
+  }
+
+  prove i.times(t.times(b.series())) == t.minus(feedback) by {
+    series.times_associates(i, t, b.series())
+    series.times_distributes(t.times(i), first, tail)
+    series.times_associates(t, i, first)
+    series.times_neg(tail, t.times(i))
+  }
+
+  prove scaled_remainder(a, b, inverse, q.plus(t)) == lacked.minus(t).plus(feedback) by {
+    (qb, tb) = (q.times(b.series()), t.times(b.series()))
+    series.times_distributes(b.series(), q, t)
+    series.minus_sum(a.series(), qb, tb)
+    series.times_difference(i, a.series().minus(qb), tb)
+    series.minus_sum(lacked, t, feedback.neg())
+  }
+
+  append_with_feedback(before, after, term, limit, lacked, lacking, t, rest, feedback)
 }
 
 // Why a number with no known terms can't be divided by.

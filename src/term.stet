@@ -49,6 +49,17 @@ pub fn Term.scaled(self, factor: Fraction) -> Term {
 }
 
 pub fn Term.inverse(self) -> Term fails Problem {
+  claim fails == (@coefficient.p() == 0)
+  claim if succeeds { result.exponent.value() == @exponent.value().neg() }
+  claim if succeeds { result.value().times(@value()) == Series.one() } by {
+    series.product_of_terms(
+      result.coefficient.value(),
+      result.exponent.value(),
+      @coefficient.value(),
+      @exponent.value(),
+    )
+  }
+
   Term { coefficient: Fraction(1).div(@coefficient), exponent: @exponent.neg() }
 }
 

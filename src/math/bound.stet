@@ -1,6 +1,6 @@
 // A place among the exponents, for claims: where a series starts, or where knowledge ends.
 
-import ./ratio { Ratio }
+import ./ratio { Ratio, in_common_units }
 
 // `:endless` is beyond every exponent.
 pub spec type Bound = at(Ratio) | endless
@@ -27,4 +27,10 @@ pub inline spec fn Bound.shifted(self, exponent: Ratio) -> Bound { @plus(:at(exp
 // The exponent that a bound is at, to pass to `in_common_units`.
 pub inline spec fn Bound.point(self) -> Ratio {
   if self is :at(point) { point } else { Ratio.zero() }
+}
+
+pub proof fn shift_back(a: Bound, b: Bound, shift: Ratio) {
+  claim a.shifted(shift).at_most(b) == a.at_most(b.shifted(shift.neg()))
+
+  in_common_units([a.point(), b.point(), shift])
 }

@@ -194,6 +194,12 @@ pub proof fn plus_associates(a: Ratio, b: Ratio, c: Ratio) {
   in_common_units([a, b, c])
 }
 
+pub proof fn plus_swaps(a: Ratio, b: Ratio, c: Ratio, d: Ratio) {
+  claim a.plus(b).plus(c.plus(d)) == a.plus(c).plus(b.plus(d))
+
+  in_common_units([a, b, c, d])
+}
+
 pub proof fn neg_cancels(a: Ratio) {
   about a.neg()
   claim a.plus(a.neg()) == Ratio.zero() and a.neg().neg() == a
@@ -221,4 +227,18 @@ pub proof fn times_neg(a: Ratio, b: Ratio) {
 
   times_distributes(a, b, b.neg())
   in_common_units([a.times(b), a.times(b.neg())])
+}
+
+pub proof fn wholes_add(m: Int, n: Int) {
+  claim Ratio.whole(m).plus(Ratio.whole(n)) == Ratio.whole(m + n)
+
+  on_parts(Ratio.whole(m), Ratio.whole(n))
+  equal_by_value(Ratio.whole(m).plus(Ratio.whole(n)), Ratio.whole(m + n))
+}
+
+pub proof fn doubling(a: Ratio) {
+  claim a.times(Ratio.whole(2)) == a.plus(a)
+
+  wholes_add(1, 1)
+  times_distributes(a, Ratio.one(), Ratio.one())
 }

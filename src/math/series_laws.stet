@@ -88,6 +88,12 @@ pub proof fn plus_associates(a: Series, b: Series, c: Series) {
   regroup(a.plus(b).plus(c), a.plus(b.plus(c)), [a, b, c])
 }
 
+pub proof fn minus_sum(a: Series, b: Series, c: Series) {
+  claim a.minus(b.plus(c)) == a.minus(b).minus(c)
+
+  regroup(a.minus(b.plus(c)), a.minus(b).minus(c), [a, b, c])
+}
+
 pub proof fn start_of_sum(a: Series, b: Series) {
   about a.plus(b).start()
   claim a.start().nearer(b.start()).at_most(a.plus(b).start())
@@ -322,4 +328,31 @@ pub proof fn product_starts_after(a: Series, a_bound: Bound, b: Series, b_bound:
 
   start_of_product(a, b)
   in_common_units([a_bound.point(), b_bound.point(), a.start().point(), b.start().point()])
+}
+
+// Agreement is transitive, whichever way round it's given.
+pub proof fn agreement_chains(a: Series, b: Series, c: Series, bound: Bound) {
+  require a.agrees_with(b, bound) or b.agrees_with(a, bound)
+  require b.agrees_with(c, bound) or c.agrees_with(b, bound)
+  claim a.agrees_with(c, bound)
+
+  prove every e: Ratio {
+    if bound.covers(e) { a.at(e) == b.at(e) }
+  }
+
+  prove every e: Ratio {
+    if bound.covers(e) { b.at(e) == c.at(e) }
+  }
+}
+
+pub proof fn factor_cancels(a: Series, b: Series, factor: Series, product: Series, bound: Bound) {
+  require factor != Series.zero()
+  require product.agrees_with(a.times(factor), bound.plus(factor.start()))
+  require product.agrees_with(b.times(factor), bound.plus(factor.start()))
+  claim a.agrees_with(b, bound)
+
+  agreement_chains(a.times(factor), product, b.times(factor), bound.plus(factor.start()))
+  times_difference(factor, a, b)
+  start_of_product(factor, a.minus(b))
+  in_common_units([bound.point(), factor.start().point(), a.minus(b).start().point()])
 }
