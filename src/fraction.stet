@@ -84,7 +84,7 @@ proof fn values_keep_sign(a: Fraction) {
 pub fn Fraction.new(numerator: Int, denominator: Int = 1) -> Fraction {
   require denominator != 0
   claim result.is_ratio(numerator, denominator)
-  claim if denominator == 1 { result.value() == Ratio.whole(numerator) } by {
+  claim if denominator == 1 { result.value() == Ratio.whole(numerator) and result.q() == 1 } by {
     result.has_value(Ratio.whole(numerator), numerator, 1)
   }
 
@@ -193,6 +193,7 @@ pub Fraction is Shown {
 fn reduced(top: Whole, bottom: Whole) -> Fraction {
   proved require bottom.value() != 0
   claim result.is_ratio(top.value(), bottom.value())
+  claim if bottom.value() == 1 { result.q() == 1 }
 
   // The divisor has the denominator's sign, which leaves the denominator positive.
   common = top.gcd(bottom)

@@ -5,6 +5,13 @@ part of fraction
 // Returns the real power, if it's a fraction. An even root is the positive one, and 0^0 is 1.
 // The result's size grows with the exponent, so limit one that comes from outside.
 pub fn Fraction.pow(self, exponent: Fraction) -> Fraction fails Problem {
+  claim if succeeds {
+    result.value().is_power_of(@value(), exponent.p(), exponent.q())
+  }
+
+  // That leaves only an even root's sign open.
+  claim if succeeds and exponent.q() % 2 == 0 { @p() >= 0 and result.p() >= 0 }
+
   degree = exponent.denominator()
   if @sign() < 0 and not degree.magnitude.is_odd() { fail :not_real }
 
@@ -15,10 +22,87 @@ pub fn Fraction.pow(self, exponent: Fraction) -> Fraction fails Problem {
   count = exponent.numerator().abs()
   upper = Fraction.from_integer(whole_power(top, count))
   lower = Fraction.from_integer(whole_power(bottom, count))
-  if exponent.sign() < 0 { lower.div(upper) } else { upper.div(lower) }
+  power = if exponent.sign() < 0 { lower.div(upper) } else { upper.div(lower) }
+  proof {
+    (t, b, n) = (top.value(), bottom.value(), count.value())
+    powers_keep_sign(t, n)
+    powers_keep_sign(b, n)
+    prove upper.p() == t.power(n) and upper.q() == 1 and lower.p() == b.power(n) and lower.q() == 1
+    power_from_roots(self, power, t, b, exponent.p(), exponent.q())
+  }
+
+  power
+}
+
+proof fn power_from_roots(base: Fraction, power: Fraction, top: Int, bottom: Int, p: Int, q: Int) {
+  spec n = max(p, -p)
+
+  require q > 0, top.power(q) == base.p(), bottom.power(q) == base.q()
+  require if p < 0 {
+    power.is_ratio(bottom.power(n), top.power(n))
+  } else {
+    power.is_ratio(top.power(n), bottom.power(n))
+  }
+
+  claim power.value().is_power_of(base.value(), p, q)
+
+  (left, right) = (power.value().power(q), base.value().power(n))
+  parts_of_values(base, power)
+  ratio.power_by_parts(power.value(), power.p(), power.q(), q)
+  ratio.power_by_parts(base.value(), base.p(), base.q(), n)
+  ratio.operations_by_parts(
+    left,
+    power.p().power(q),
+    power.q().power(q),
+    right,
+    base.p().power(n),
+    base.q().power(n),
+  )
+  prove base.value().power(0) == Ratio.one()
+  if p < 0 {
+    raise_both_sides(power.p(), top, power.q(), bottom, n, q)
+    ratio.equal_by_parts(
+      left.times(right),
+      Ratio.one(),
+      power.p().power(q) * base.p().power(n),
+      power.q().power(q) * base.q().power(n),
+    )
+  } else {
+    raise_both_sides(power.p(), bottom, power.q(), top, n, q)
+    prove left == right
+  }
+}
+
+proof fn raise_both_sides(a: Int, x: Int, b: Int, y: Int, n: Int, q: Int) {
+  require n >= 0, q >= 0, a * x.power(n) == b * y.power(n)
+  claim a.power(q) * x.power(q).power(n) == b.power(q) * y.power(q).power(n)
+
+  power_of_product(a, x.power(n), q)
+  power_of_product(b, y.power(n), q)
+  power_of_power(x, n, q)
+  power_of_power(x, q, n)
+  power_of_power(y, n, q)
+  power_of_power(y, q, n)
+}
+
+proof fn powers_keep_sign(base: Int, count: Int) {
+  require count >= 0
+  decreases count
+  claim if base >= 0 { base.power(count) >= 0 }
+  claim (-base).power(count) == if count % 2 == 0 { base.power(count) } else { -base.power(count) }
+  claim if count > 0 and 0 <= base <= 1 { base.power(count) == base }
+  claim big.power(base, count) == base.power(count)
+
+  if count > 0 { powers_keep_sign(base, count - 1) }
 }
 
 fn whole_power(base: Integer, count: Integer) -> Integer fails Problem {
+  proved require count.value() >= 0
+  claim if succeeds { result.value() == base.value().power(count.value()) } by {
+    powers_keep_sign(base.value(), count.value())
+    powers_keep_sign(-base.value(), count.value())
+  }
+
   if count.is_zero() { return Integer.from_int(1) }
 
   // The powers of -1, 0 and 1 don't grow, so for them any count will do.
@@ -32,6 +116,17 @@ fn whole_power(base: Integer, count: Integer) -> Integer fails Problem {
 
 // Returns the root, with the number's own sign, if it's a whole number.
 fn exact_root(number: Integer, degree: Integer) -> Integer? {
+  proved require degree.value() > 0 and (number.value() >= 0 or degree.value() % 2 == 1)
+  claim if result is some(root) {
+    root.value().power(degree.value()) == number.value()
+      and (number.value() < 0 or root.value() >= 0)
+  } by {
+    if result is some(root) {
+      powers_keep_sign(root.value(), degree.value())
+      powers_keep_sign(-root.value(), degree.value())
+    }
+  }
+
   bits = number.magnitude.bit_length()
   if bits <= 1 or degree.to_int() == 1 { return number }
 
@@ -46,8 +141,14 @@ fn exact_root(number: Integer, degree: Integer) -> Integer? {
 
 // Newton's method, which starts above the root and falls until it reaches the root's floor.
 fn floor_root(number: Integer, degree: Int) -> Integer {
+  proved require number.value() >= 0 and degree > 0
+  claim result.value() >= 0
+
   var guess = Integer.from_int(1).shl(number.magnitude.bit_length().ceil_div(degree))
   loop {
+    invariant guess.value() >= 0
+
+    proof powers_keep_sign(guess.value(), degree - 1)
     cofactor = floor_quotient(number, guess.pow(degree - 1))
     next = floor_quotient(guess.mul_int(degree - 1).add(cofactor), Integer.from_int(degree))
     if next.compare(guess) >= 0 { return guess }
@@ -56,5 +157,7 @@ fn floor_root(number: Integer, degree: Int) -> Integer {
 }
 
 fn floor_quotient(number: Integer, divisor: Integer) -> Integer {
+  claim if number.value() >= 0 and divisor.value() >= 0 { result.value() >= 0 }
+
   number.div_rem_floor(divisor)?.quotient else panic("a guess and a degree are both positive")
 }

@@ -105,3 +105,13 @@ pub spec fn Ratio.below(self, other: Ratio) -> Bool {
   opaque
   @p() * other.q() < other.p() * @q()
 }
+
+pub spec fn Ratio.power(self, count: Int) -> Ratio {
+  opaque
+  if count <= 0 { Ratio.one() } else { @times(@power(count - 1)) }
+}
+
+// Whether this is base^(p/q), up to its sign.
+pub spec fn Ratio.is_power_of(self, base: Ratio, p: Int, q: Int) -> Bool {
+  @power(q).times(base.power(max(-p, 0))) == base.power(max(p, 0))
+}

@@ -242,3 +242,14 @@ pub proof fn doubling(a: Ratio) {
   wholes_add(1, 1)
   times_distributes(a, Ratio.one(), Ratio.one())
 }
+
+pub proof fn power_by_parts(a: Ratio, p: Int, q: Int, count: Int) {
+  require q > 0, a.is_ratio(p, q), count >= 0
+  decreases count
+  claim q.power(count) > 0 and a.power(count).is_ratio(p.power(count), q.power(count))
+
+  if count > 0 {
+    power_by_parts(a, p, q, count - 1)
+    operations_by_parts(a, p, q, a.power(count - 1), p.power(count - 1), q.power(count - 1))
+  }
+}
