@@ -34,3 +34,10 @@ pub proof fn shift_back(a: Bound, b: Bound, shift: Ratio) {
 
   in_common_units([a.point(), b.point(), shift])
 }
+
+pub proof fn moves_across(a: Bound, b: Bound, s: Ratio, v: Ratio, t: Ratio) {
+  require a.shifted(v).shifted(s) == b.shifted(t)
+  claim a.shifted(s.minus(t)) == b.shifted(v.neg())
+
+  in_common_units([a.point(), b.point(), s, v, t])
+}

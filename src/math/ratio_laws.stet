@@ -253,3 +253,34 @@ pub proof fn power_by_parts(a: Ratio, p: Int, q: Int, count: Int) {
     operations_by_parts(a, p, q, a.power(count - 1), p.power(count - 1), q.power(count - 1))
   }
 }
+
+pub proof fn one_more_multiple(a: Ratio, count: Int) {
+  claim Ratio.whole(count + 1).times(a) == Ratio.whole(count).times(a).plus(a)
+
+  wholes_add(count, 1)
+  times_distributes(a, Ratio.whole(count), Ratio.one())
+}
+
+pub proof fn times_difference(a: Ratio, b: Ratio, c: Ratio) {
+  claim a.times(b.minus(c)) == a.times(b).minus(a.times(c))
+
+  times_distributes(a, b, c.neg())
+  times_neg(a, c)
+}
+
+pub proof fn times_swaps(a: Ratio, b: Ratio, c: Ratio) {
+  claim a.times(b.times(c)) == b.times(a.times(c))
+
+  times_associates(a, b, c)
+  times_associates(b, a, c)
+}
+
+// q × p/q + max(-p, 0) is max(p, 0).
+pub proof fn clears_denominator(a: Ratio, p: Int, q: Int) {
+  require q > 0, a.is_ratio(p, q)
+  claim Ratio.whole(q).times(a).plus(Ratio.whole(max(-p, 0))) == Ratio.whole(max(p, 0))
+
+  operations_by_parts(Ratio.whole(q), q, 1, a, p, q)
+  equal_by_parts(Ratio.whole(q).times(a), Ratio.whole(p), q * p, q)
+  wholes_add(p, max(-p, 0))
+}

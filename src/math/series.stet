@@ -1,7 +1,7 @@
 // Finite sums of powers of ε, for claims. A Series has any number of terms, and knows them all, so
 // it's what the package's results are judged against. None of this is compiled.
 
-part series_laws
+part series_laws, series_powers
 
 import ./bound { Bound }
 import ./ratio { Ratio, in_common_units }
@@ -156,4 +156,18 @@ pub spec fn Series.times(self, other: Series) -> Series {
   opaque
   lead = @lead else return self
   other.scaled(lead.coefficient, lead.exponent).plus(lead.rest.times(other))
+}
+
+pub spec fn Series.power(self, count: Int) -> Series {
+  opaque
+  if count <= 0 { Series.one() } else { @times(@power(count - 1)) }
+}
+
+// Where this series stops being base^(p/q), if its first term is right. That power may have no end,
+// so this compares self^q with base^p, or for a negative p, self^q × base^-p with 1. An error is as
+// far behind the first term there as it is in the series itself.
+pub spec fn Series.first_error_as_power(self, base: Series, p: Int, q: Int) -> Bound {
+  opaque
+  (left, right) = (@power(q).times(base.power(max(-p, 0))), base.power(max(p, 0)))
+  left.minus(right).start().shifted(@start().point().minus(right.start().point()))
 }

@@ -281,6 +281,22 @@ pub proof fn times_associates(a: Series, b: Series, c: Series) {
   }
 }
 
+pub proof fn times_swaps(a: Series, b: Series, c: Series) {
+  claim a.times(b.times(c)) == b.times(a.times(c))
+
+  times_associates(a, b, c)
+  times_associates(b, a, c)
+}
+
+pub proof fn terms_add(c: Ratio, d: Ratio, e: Ratio) {
+  claim Series.term(c.plus(d), e) == Series.term(c, e).plus(Series.term(d, e))
+
+  equal_where_they_would_differ(
+    Series.term(c.plus(d), e),
+    Series.term(c, e).plus(Series.term(d, e)),
+  )
+}
+
 pub proof fn times_neg(a: Series, b: Series) {
   claim a.times(b.neg()) == a.times(b).neg()
 

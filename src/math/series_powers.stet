@@ -1,0 +1,330 @@
+// Why Miller's recurrence gives a power.
+//
+// Let D multiply each term by its own exponent. If y is x^a, then x Dy = a y Dx, and the recurrence
+// solves that equation one term at a time. The *defect* of y is the difference of the two sides.
+// These lemmas show that it starts where y stops being the power, times x's first term.
+
+part of series
+
+// This is D.
+pub spec fn Series.weighted(self) -> Series {
+  opaque
+
+  claim every e: Ratio { result.at(e) == e.times(@at(e)) } by { read_at(self, e) }
+
+  lead = @lead else return self
+  lead.rest.weighted().with_term(lead.exponent.times(lead.coefficient), lead.exponent)
+}
+
+pub spec fn defect(x: Series, a: Ratio, y: Series) -> Series {
+  opaque
+  x.times(y.weighted()).minus(Series.constant(a).times(y.times(x.weighted())))
+}
+
+pub proof fn weighted_term(c: Ratio, e: Ratio) {
+  claim Series.term(c, e).weighted() == Series.term(e.times(c), e)
+  claim Series.term(c, e).weighted() == Series.constant(e).times(Series.term(c, e))
+
+  equal_where_they_would_differ(Series.term(c, e).weighted(), Series.term(e.times(c), e))
+  product_of_terms(e, Ratio.zero(), c, e)
+}
+
+pub proof fn weighted_sum(a: Series, b: Series) {
+  spec (left, right) = (a.plus(b).weighted(), a.weighted().plus(b.weighted()))
+  claim left == right
+
+  e = left.minus(right).start().point()
+  ratio.times_distributes(e, a.at(e), b.at(e))
+  equal_where_they_would_differ(left, right)
+}
+
+pub proof fn start_of_weighted(a: Series) {
+  claim a.start().at_most(a.weighted().start())
+
+  prove a.weighted().leading()
+    == a.weighted().start().point().times(a.at(a.weighted().start().point()))
+}
+
+proof fn weighted_multiple(b: Series, c: Ratio, k: Ratio) {
+  spec t = Series.term(c, k)
+  claim t.times(b).weighted() == t.weighted().times(b).plus(t.times(b.weighted()))
+
+  (left, right) =
+    (b.scaled(c, k).weighted(), b.scaled(k.times(c), k).plus(b.weighted().scaled(c, k)))
+  e = left.minus(right).start().point()
+  d = b.at(e.minus(k))
+  prove left.at(e) == e.times(c.times(d))
+  prove right.at(e) == k.times(c.times(d)).plus(e.minus(k).times(c.times(d))) by {
+    ratio.times_associates(k, c, d)
+    ratio.times_swaps(c, e.minus(k), d)
+  }
+
+  prove k.plus(e.minus(k)) == e by { in_common_units([k, e]) }
+  ratio.times_distributes(c.times(d), k, e.minus(k))
+  equal_where_they_would_differ(left, right)
+  weighted_term(c, k)
+  times_term(b, c, k)
+  times_term(b, k.times(c), k)
+  times_term(b.weighted(), c, k)
+}
+
+proof fn product_rule(a: Series, b: Series) {
+  claim a.times(b).weighted() == a.weighted().times(b).plus(a.times(b.weighted()))
+
+  if a.lead is some(Lead { coefficient, exponent, rest }) {
+    t = Series.term(coefficient, exponent)
+    splits_at_its_lead(a)
+    product_rule(rest, b)
+    weighted_multiple(b, coefficient, exponent)
+    weighted_sum(t, rest)
+    weighted_sum(t.times(b), rest.times(b))
+    times_distributes(b, t, rest)
+    times_distributes(b, t.weighted(), rest.weighted())
+    times_distributes(b.weighted(), t, rest)
+    plus_swaps(
+      t.weighted().times(b),
+      t.times(b.weighted()),
+      rest.weighted().times(b),
+      rest.times(b.weighted()),
+    )
+  }
+}
+
+proof fn plus_swaps(a: Series, b: Series, c: Series, d: Series) {
+  claim a.plus(b).plus(c.plus(d)) == a.plus(c).plus(b.plus(d))
+
+  regroup(a.plus(b).plus(c.plus(d)), a.plus(c).plus(b.plus(d)), [a, b, c, d])
+}
+
+proof fn minus_swaps(a: Series, b: Series, c: Series, d: Series) {
+  claim a.plus(b).minus(c.plus(d)) == a.minus(c).plus(b.minus(d))
+
+  regroup(a.plus(b).minus(c.plus(d)), a.minus(c).plus(b.minus(d)), [a, b, c, d])
+}
+
+pub proof fn defect_of_sum(x: Series, a: Ratio, y: Series, z: Series) {
+  claim defect(x, a, y.plus(z)) == defect(x, a, y).plus(defect(x, a, z))
+
+  (k, dx) = (Series.constant(a), x.weighted())
+  weighted_sum(y, z)
+  times_distributes(x, y.weighted(), z.weighted())
+  times_distributes(dx, y, z)
+  times_distributes(k, y.times(dx), z.times(dx))
+  minus_swaps(
+    x.times(y.weighted()),
+    x.times(z.weighted()),
+    k.times(y.times(dx)),
+    k.times(z.times(dx)),
+  )
+}
+
+proof fn defect_times(x: Series, a: Ratio, y: Series, z: Series) {
+  claim z.times(defect(x, a, y)) == x.times(z.times(y.weighted()))
+    .minus(Series.constant(a).times(y.times(z).times(x.weighted())))
+
+  times_difference(z, x.times(y.weighted()), Series.constant(a).times(y.times(x.weighted())))
+  times_swaps(z, x, y.weighted())
+  times_swaps(z, Series.constant(a), y.times(x.weighted()))
+  times_associates(z, y, x.weighted())
+}
+
+proof fn defect_of_product(x: Series, a: Ratio, y: Series, b: Ratio, z: Series) {
+  claim defect(x, a.plus(b), y.times(z)) == z.times(defect(x, a, y)).plus(y.times(defect(x, b, z)))
+
+  w = y.times(z).times(x.weighted())
+  defect_times(x, a, y, z)
+  defect_times(x, b, z, y)
+  product_rule(y, z)
+  terms_add(a, b, Ratio.zero())
+  times_distributes(x, z.times(y.weighted()), y.times(z.weighted()))
+  times_distributes(w, Series.constant(a), Series.constant(b))
+  minus_swaps(
+    x.times(z.times(y.weighted())),
+    x.times(y.times(z.weighted())),
+    Series.constant(a).times(w),
+    Series.constant(b).times(w),
+  )
+}
+
+proof fn defect_of_power(x: Series, a: Ratio, y: Series, count: Int) {
+  require count >= 0
+  decreases count
+
+  spec n = Ratio.whole(count)
+  claim y.times(defect(x, n.times(a), y.power(count)))
+    == Series.constant(n).times(y.power(count).times(defect(x, a, y)))
+
+  if count == 0 {
+    weighted_term(Ratio.one(), Ratio.zero())
+    prove defect(x, Ratio.zero(), Series.one()) == Series.zero()
+  } else {
+    (m, lower) = (Ratio.whole(count - 1), y.power(count - 1))
+    (d, whole) = (defect(x, a, y), y.power(count).times(defect(x, a, y)))
+    defect_of_power(x, a, y, count - 1)
+    ratio.one_more_multiple(a, count - 1)
+    defect_of_product(x, m.times(a), lower, a, y)
+    prove y.power(count) == y.times(lower)
+    prove defect(x, n.times(a), y.power(count))
+      == Series.constant(m).times(lower.times(d)).plus(lower.times(d))
+    times_distributes(y, Series.constant(m).times(lower.times(d)), lower.times(d))
+    times_swaps(y, Series.constant(m), lower.times(d))
+    times_associates(y, lower, d)
+    ratio.wholes_add(count - 1, 1)
+    terms_add(m, Ratio.one(), Ratio.zero())
+    times_distributes(whole, Series.constant(m), Series.one())
+  }
+}
+
+proof fn whole_powers_have_no_defect(x: Series, count: Int) {
+  require count >= 0, x != Series.zero()
+  claim defect(x, Ratio.whole(count), x.power(count)) == Series.zero()
+
+  prove defect(x, Ratio.one(), x) == Series.zero() by {
+    zero_difference(x.times(x.weighted()), x.times(x.weighted()))
+  }
+
+  defect_of_power(x, Ratio.one(), x, count)
+  start_of_product(x, defect(x, Ratio.whole(count), x.power(count)))
+}
+
+pub proof fn start_of_power(x: Series, count: Int) {
+  require count >= 0, x != Series.zero()
+  decreases count
+  claim x.power(count).start() == :at(Ratio.whole(count).times(x.start().point()))
+  claim x.power(count).leading() == x.leading().power(count)
+
+  if count > 0 {
+    start_of_power(x, count - 1)
+    start_of_product(x, x.power(count - 1))
+    ratio.one_more_multiple(x.start().point(), count - 1)
+  }
+}
+
+// A product has nothing before its factors' bounds add up, and there it has just one product.
+proof fn first_of_product(a: Series, k: Ratio, b: Series, l: Ratio) {
+  require Bound.at(k).at_most(a.start()), Bound.at(l).at_most(b.start())
+  claim Bound.at(k.plus(l)).at_most(a.times(b).start())
+  claim a.times(b).at(k.plus(l)) == a.at(k).times(b.at(l))
+
+  start_of_product(a, b)
+  in_common_units([k, l, a.start().point(), b.start().point()])
+  cases a.start() == :at(k) and b.start() == :at(l)
+}
+
+proof fn first_of_defect(x: Series, v: Ratio, a: Ratio, y: Series, k: Ratio) {
+  require Bound.at(v).at_most(x.start()), Bound.at(k).at_most(y.start())
+  claim Bound.at(v.plus(k)).at_most(defect(x, a, y).start())
+  claim defect(x, a, y).at(v.plus(k)) == x.at(v).times(y.at(k)).times(k.minus(a.times(v)))
+
+  both = x.at(v).times(y.at(k))
+  (left, right) = (x.times(y.weighted()), Series.constant(a).times(y.times(x.weighted())))
+  start_of_weighted(x)
+  start_of_weighted(y)
+  first_of_product(x, v, y.weighted(), k)
+  first_of_product(y, k, x.weighted(), v)
+  first_of_product(Series.constant(a), Ratio.zero(), y.times(x.weighted()), v.plus(k))
+  prove defect(x, a, y) == left.minus(right)
+  prove left.at(v.plus(k)) == k.times(both) by { ratio.times_swaps(x.at(v), k, y.at(k)) }
+  prove right.at(v.plus(k)) == a.times(v).times(both) by {
+    ratio.times_swaps(y.at(k), v, x.at(v))
+    ratio.times_associates(a, v, both)
+  }
+
+  ratio.times_difference(both, k, a.times(v))
+}
+
+// The equation leaves only the power's first term free, so any other error shows in the defect.
+proof fn start_of_defect(x: Series, a: Ratio, error: Series) {
+  require x != Series.zero(), error.at(a.times(x.start().point())) == Ratio.zero()
+  claim defect(x, a, error).start() == x.start().plus(error.start())
+
+  (v, k) = (x.start().point(), error.start().point())
+  if error == Series.zero() {
+    prove error.weighted() == Series.zero() by { start_of_weighted(error) }
+  } else {
+    first_of_defect(x, v, a, error, k)
+    prove k.minus(a.times(v)) != Ratio.zero() by { in_common_units([k, a.times(v)]) }
+    prove defect(x, a, error).at(v.plus(k)) != Ratio.zero()
+  }
+}
+
+proof fn adds_back(a: Series, b: Series) {
+  claim a.minus(b).plus(b) == a
+
+  regroup(a.minus(b).plus(b), a, [a, b])
+}
+
+// Whether y's first term is that of x^a, where a is p/q.
+pub spec fn starts_as_power(y: Series, x: Series, a: Ratio, p: Int, q: Int) -> Bool {
+  q > 0
+    and a.is_ratio(p, q)
+    and x != Series.zero()
+    and y.start() == :at(a.times(x.start().point()))
+    and y.leading().is_power_of(x.leading(), p, q)
+}
+
+pub proof fn defect_shows_first_error(y: Series, x: Series, a: Ratio, p: Int, q: Int) {
+  require starts_as_power(y, x, a, p, q)
+  claim y.first_error_as_power(x, p, q) == defect(x, a, y).start().shifted(x.start().point().neg())
+
+  (m, n) = (max(p, 0), max(-p, 0))
+  (v, s, top) = (x.start().point(), y.start().point(), Ratio.whole(m).times(x.start().point()))
+  (left, right) = (y.power(q).times(x.power(n)), x.power(m))
+  both_sides_start_alike(y, x, a, p, q)
+  defect_of_left_side(y, x, a, p, q)
+  prove defect(x, Ratio.whole(m), left) == defect(x, Ratio.whole(m), left.minus(right)) by {
+    whole_powers_have_no_defect(x, m)
+    adds_back(left, right)
+    defect_of_sum(x, Ratio.whole(m), left.minus(right), right)
+  }
+
+  prove left.minus(right).at(top) == Ratio.zero()
+  start_of_defect(x, Ratio.whole(m), left.minus(right))
+  bound.moves_across(left.minus(right).start(), defect(x, a, y).start(), s, v, top)
+}
+
+proof fn both_sides_start_alike(y: Series, x: Series, a: Ratio, p: Int, q: Int) {
+  require starts_as_power(y, x, a, p, q)
+
+  spec (left, right) = (y.power(q).times(x.power(max(-p, 0))), x.power(max(p, 0)))
+  claim right.start() == :at(Ratio.whole(max(p, 0)).times(x.start().point()))
+  claim left.start() == right.start() and left.leading() == right.leading()
+
+  v = x.start().point()
+  start_of_power(y, q)
+  start_of_power(x, max(-p, 0))
+  start_of_power(x, max(p, 0))
+  start_of_product(y.power(q), x.power(max(-p, 0)))
+  ratio.clears_denominator(a, p, q)
+  ratio.times_associates(Ratio.whole(q), a, v)
+  ratio.times_distributes(v, Ratio.whole(q).times(a), Ratio.whole(max(-p, 0)))
+}
+
+proof fn defect_of_left_side(y: Series, x: Series, a: Ratio, p: Int, q: Int) {
+  require starts_as_power(y, x, a, p, q)
+
+  spec left = y.power(q).times(x.power(max(-p, 0)))
+  claim y.start().plus(defect(x, Ratio.whole(max(p, 0)), left).start())
+    == left.start().plus(defect(x, a, y).start())
+
+  (n, k, d) = (max(-p, 0), Series.constant(Ratio.whole(q)), defect(x, a, y))
+  (whole, part) =
+    (defect(x, Ratio.whole(max(p, 0)), left), defect(x, Ratio.whole(q).times(a), y.power(q)))
+  prove whole == x.power(n).times(part) by {
+    ratio.clears_denominator(a, p, q)
+    whole_powers_have_no_defect(x, n)
+    defect_of_product(x, Ratio.whole(q).times(a), y.power(q), Ratio.whole(n), x.power(n))
+  }
+
+  prove y.times(whole) == k.times(left.times(d)) by {
+    defect_of_power(x, a, y, q)
+    times_swaps(y, x.power(n), part)
+    times_swaps(x.power(n), k, y.power(q).times(d))
+    times_associates(x.power(n), y.power(q), d)
+  }
+
+  prove k.start() == :at(Ratio.zero())
+  start_of_product(y, whole)
+  start_of_product(k, left.times(d))
+  start_of_product(left, d)
+}
