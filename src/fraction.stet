@@ -65,6 +65,8 @@ proof fn Fraction.has_value(self, value: Ratio, p: Int, q: Int) {
   ratio.equal_by_parts(@value(), value, p, q)
 }
 
+internal proof fn Fraction.value_has_parts(self) { claim @value().is_ratio(@p(), @q()) }
+
 proof fn values_keep_order(a: Fraction, b: Fraction) {
   about a.below(b), a.value()
   claim a.below(b) == a.value().below(b.value())

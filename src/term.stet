@@ -45,6 +45,9 @@ pub fn Term.mul(self, other: Term) -> Term {
 }
 
 pub fn Term.scaled(self, factor: Fraction) -> Term {
+  claim result.coefficient.value() == @coefficient.value().times(factor.value())
+  claim identical(result.exponent, @exponent)
+
   Term { coefficient: @coefficient.mul(factor), exponent: @exponent }
 }
 

@@ -284,3 +284,18 @@ pub proof fn clears_denominator(a: Ratio, p: Int, q: Int) {
   equal_by_parts(Ratio.whole(q).times(a), Ratio.whole(p), q * p, q)
   wholes_add(p, max(-p, 0))
 }
+
+proof fn zero_powers(a: Ratio, count: Int) {
+  decreases max(count, 0)
+  claim (a.power(count) == Ratio.zero()) == (a == Ratio.zero() and count > 0)
+
+  if count > 0 { zero_powers(a, count - 1) }
+}
+
+pub proof fn power_is_not_zero(power: Ratio, base: Ratio, p: Int, q: Int) {
+  require power.is_power_of(base, p, q), q > 0, base != Ratio.zero()
+  claim power != Ratio.zero()
+
+  zero_powers(power, q)
+  zero_powers(base, max(p, 0))
+}

@@ -297,6 +297,20 @@ pub proof fn terms_add(c: Ratio, d: Ratio, e: Ratio) {
   )
 }
 
+proof fn terms_subtract(c: Ratio, d: Ratio, e: Ratio) {
+  claim Series.term(c.minus(d), e) == Series.term(c, e).minus(Series.term(d, e))
+
+  equal_where_they_would_differ(
+    Series.term(c.minus(d), e),
+    Series.term(c, e).minus(Series.term(d, e)),
+  )
+}
+
+pub proof fn smaller_terms_leave_the_first(a: Series, smaller: Series) {
+  require a.start().below(smaller.start())
+  claim a.plus(smaller).start() == a.start() and a.plus(smaller).leading() == a.leading()
+}
+
 pub proof fn times_neg(a: Series, b: Series) {
   claim a.times(b.neg()) == a.times(b).neg()
 
@@ -371,4 +385,12 @@ pub proof fn factor_cancels(a: Series, b: Series, factor: Series, product: Serie
   times_difference(factor, a, b)
   start_of_product(factor, a.minus(b))
   in_common_units([bound.point(), factor.start().point(), a.minus(b).start().point()])
+}
+
+pub proof fn infinitesimal_factor(a: Series, exponent: Ratio, factor: Series) {
+  require Bound.at(exponent).at_most(a.start()), factor.start().covers(Ratio.zero())
+  claim a.times(factor).start().covers(exponent)
+
+  product_starts_after(a, :at(exponent), factor, factor.start())
+  in_common_units([exponent, factor.start().point()])
 }

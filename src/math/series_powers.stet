@@ -328,3 +328,56 @@ proof fn defect_of_left_side(y: Series, x: Series, a: Ratio, p: Int, q: Int) {
   start_of_product(k, left.times(d))
   start_of_product(left, d)
 }
+
+// What one term of y adds to the defect, where x is first × (1 + u).
+pub proof fn defect_of_term(x0: Ratio, v: Ratio, u: Series, a: Ratio, c: Ratio, e: Ratio) {
+  spec (first, t) = (Series.term(x0, v), Series.term(c, e))
+  spec w = Series.term(c.times(e.minus(a.times(v))), e)
+  claim defect(first.plus(first.times(u)), a, t)
+    == first.times(w.plus(w.times(u)).minus(t.times(Series.constant(a).times(u.weighted()))))
+
+  (x, k, s) = (first.plus(first.times(u)), Series.constant(a), Series.constant(v))
+  (steady, varying) = (k.times(s).times(t), t.times(k.times(u.weighted())))
+  prove x.weighted() == s.times(x).plus(first.times(u.weighted())) by {
+    weighted_sum(first, first.times(u))
+    product_rule(first, u)
+    weighted_term(x0, v)
+    times_associates(s, first, u)
+    times_distributes(s, first, first.times(u))
+    plus_associates(s.times(first), s.times(first.times(u)), first.times(u.weighted()))
+  }
+
+  prove k.times(t.times(x.weighted())) == x.times(steady).plus(first.times(varying)) by {
+    times_associates(k, t, x.weighted())
+    times_distributes(k.times(t), s.times(x), first.times(u.weighted()))
+    prove k.times(t).times(s.times(x)) == steady.times(x) by {
+      times_associates(k.times(t), s, x)
+      times_associates(s, k, t)
+    }
+
+    prove k.times(t).times(first.times(u.weighted())) == first.times(varying) by {
+      times_swaps(k.times(t), first, u.weighted())
+      times_associates(t, k, u.weighted())
+    }
+  }
+
+  prove t.weighted().minus(steady) == w by {
+    weighted_term(c, e)
+    product_of_terms(a, Ratio.zero(), v, Ratio.zero())
+    product_of_terms(a.times(v), Ratio.zero(), c, e)
+    ratio.times_difference(c, e, a.times(v))
+    prove steady == Series.term(c.times(a.times(v)), e)
+    terms_subtract(c.times(e), c.times(a.times(v)), e)
+  }
+
+  prove x.times(w) == first.times(w.plus(w.times(u))) by {
+    times_distributes(w, first, first.times(u))
+    times_swaps(w, first, u)
+    times_distributes(first, w, w.times(u))
+  }
+
+  prove defect(x, a, t) == x.times(t.weighted()).minus(k.times(t.times(x.weighted())))
+  minus_sum(x.times(t.weighted()), x.times(steady), first.times(varying))
+  times_difference(x, t.weighted(), steady)
+  times_difference(first, w.plus(w.times(u)), varying)
+}
