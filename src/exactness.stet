@@ -85,6 +85,89 @@ internal proof fn quotients_are_exact(a: Number, b: Number, x: Series, y: Series
   }
 }
 
+// A power may have no end either, so its known terms are raised back and compared with the base.
+internal proof fn powers_are_exact(a: Number, x: Series, exponent: Fraction) {
+  spec (p, q) = (exponent.p(), exponent.q())
+
+  require a.describes(x), not a.terms().is_empty(), p != 0
+
+  claim if a.pow(exponent) returns power {
+    series.starts_as_power(power.series(), x, exponent.value(), p, q)
+      and power.end().at_most(power.series().first_error_as_power(x, p, q))
+  }
+
+  if a.pow(exponent) returns power { power_holds_of_truth(a, x, exponent, power) }
+}
+
+// Where the true power does have an end, it's compared directly. That covers a base with no terms.
+internal proof fn finite_powers_are_exact(a: Number, x: Series, exponent: Fraction, truth: Series) {
+  require a.describes(x), exponent.p() != 0, truth.is_power_of(x, exponent.p(), exponent.q())
+  require exponent.q() % 2 == 1 or not truth.leading().below(Ratio.zero())
+
+  claim if a.pow(exponent) returns power { power.describes(truth) }
+
+  if a.pow(exponent) returns power { power_describes(a, x, exponent, power, truth) }
+}
+
+internal proof fn whole_powers_are_exact(a: Number, x: Series, count: Size) {
+  require a.describes(x)
+
+  claim if a.powi(count) returns power { power.describes(x.power(count)) }
+
+  if a.powi(count) returns power and Fraction(count) returns exponent {
+    prove x.power(0) == Series.one()
+    if count > 0 {
+      prove x.power(count).power(1) == x.power(count)
+      power_describes(a, x, exponent, power, x.power(count))
+    }
+  }
+}
+
+proof fn power_holds_of_truth(a: Number, x: Series, exponent: Fraction, power: Number) {
+  spec (p, q) = (exponent.p(), exponent.q())
+
+  require a.describes(x), not a.known.is_empty(), p != 0, power.is_power_of(a, exponent)
+
+  claim series.starts_as_power(power.series(), x, exponent.value(), p, q)
+  claim power.end().at_most(power.series().first_error_as_power(x, p, q))
+
+  starts_with_its_first_term(a)
+  true_value_starts_late(a, x)
+  exponent.value_has_parts()
+  series.power_of_nearby_base(
+    power.series(),
+    a.series(),
+    x,
+    exponent.value(),
+    p,
+    q,
+    a.end(),
+    power.end(),
+  )
+}
+
+proof fn power_describes(a: Number, x: Series, exponent: Fraction, power: Number, truth: Series) {
+  spec (p, q) = (exponent.p(), exponent.q())
+
+  require a.describes(x), p != 0, power.is_power_of(a, exponent), truth.is_power_of(x, p, q)
+  require q % 2 == 1 or not truth.leading().below(Ratio.zero())
+
+  claim power.describes(truth)
+
+  starts_with_its_first_term(a)
+  true_value_starts_late(a, x)
+  exponent.value_has_parts()
+  series.even_power(truth, x, exponent.value(), p, q)
+  if a.known.is_empty() {
+    ratio.positive_factor_keeps_order(x.start().point(), a.end().point(), exponent.value())
+    prove power.end().at_most(truth.start())
+    series.agreement(Series.zero(), truth, power.end())
+  } else {
+    power_holds_of_truth(a, x, exponent, power)
+    series.powers_are_unique(power.series(), truth, x, exponent.value(), p, q, power.end())
+  }
+}
+
 // x - Qy is (A - QB) - (A - x) + Q(B - y), and each of those starts late enough.
 proof fn quotient_multiplies_back(a: Number, b: Number, x: Series, y: Series, quotient: Number) {
   spec (v, q) = (b.start().point(), quotient.series())

@@ -28,8 +28,8 @@ pub fn Fraction.pow(self, exponent: Fraction) -> Fraction fails Problem {
   power = if exponent.sign() < 0 { lower.div(upper) } else { upper.div(lower) }
   proof {
     (t, b, n) = (top.value(), bottom.value(), count.value())
-    powers_keep_sign(t, n)
-    powers_keep_sign(b, n)
+    ratio.powers_keep_sign(t, n)
+    ratio.powers_keep_sign(b, n)
     prove upper.p() == t.power(n) and upper.q() == 1 and lower.p() == b.power(n) and lower.q() == 1
     power_from_roots(self, power, t, b, exponent.p(), exponent.q())
   }
@@ -88,22 +88,17 @@ proof fn raise_both_sides(a: Int, x: Int, b: Int, y: Int, n: Int, q: Int) {
   power_of_power(y, q, n)
 }
 
-proof fn powers_keep_sign(base: Int, count: Int) {
-  require count >= 0
-  decreases count
-  claim if base >= 0 { base.power(count) >= 0 }
-  claim (-base).power(count) == if count % 2 == 0 { base.power(count) } else { -base.power(count) }
-  claim if count > 0 and 0 <= base <= 1 { base.power(count) == base }
+proof fn same_as_bigs_power(base: Int, count: Int) {
+  decreases max(count, 0)
   claim big.power(base, count) == base.power(count)
-
-  if count > 0 { powers_keep_sign(base, count - 1) }
 }
 
 fn whole_power(base: Integer, count: Integer) -> Integer fails Problem {
   proved require count.value() >= 0
   claim if succeeds { result.value() == base.value().power(count.value()) } by {
-    powers_keep_sign(base.value(), count.value())
-    powers_keep_sign(-base.value(), count.value())
+    same_as_bigs_power(base.value(), count.value())
+    ratio.powers_keep_sign(base.value(), count.value())
+    ratio.powers_keep_sign(-base.value(), count.value())
   }
 
   if count.is_zero() { return Integer.from_int(1) }
@@ -125,8 +120,8 @@ fn exact_root(number: Integer, degree: Integer) -> Integer? {
       and (number.value() < 0 or root.value() >= 0)
   } by {
     if result is some(root) {
-      powers_keep_sign(root.value(), degree.value())
-      powers_keep_sign(-root.value(), degree.value())
+      ratio.powers_keep_sign(root.value(), degree.value())
+      ratio.powers_keep_sign(-root.value(), degree.value())
     }
   }
 
@@ -138,6 +133,7 @@ fn exact_root(number: Integer, degree: Integer) -> Integer? {
   if n >= bits { return none }
 
   root = floor_root(number.abs(), n)
+  proof same_as_bigs_power(root.value(), n)
   if root.pow(n) != number.abs() { return none }
   if number.negative { root.neg() } else { root }
 }
@@ -151,7 +147,11 @@ fn floor_root(number: Integer, degree: Int) -> Integer {
   loop {
     invariant guess.value() >= 0
 
-    proof powers_keep_sign(guess.value(), degree - 1)
+    proof {
+      same_as_bigs_power(guess.value(), degree - 1)
+      ratio.powers_keep_sign(guess.value(), degree - 1)
+    }
+
     cofactor = floor_quotient(number, guess.pow(degree - 1))
     next = floor_quotient(guess.mul_int(degree - 1).add(cofactor), Integer.from_int(degree))
     if next.compare(guess) >= 0 { return guess }

@@ -41,3 +41,9 @@ pub proof fn moves_across(a: Bound, b: Bound, s: Ratio, v: Ratio, t: Ratio) {
 
   in_common_units([a.point(), b.point(), s, v, t])
 }
+
+pub proof fn shifts_add(a: Bound, first: Ratio, second: Ratio) {
+  claim a.shifted(first).shifted(second) == a.shifted(first.plus(second))
+
+  ratio.plus_associates(a.point(), first, second)
+}

@@ -299,3 +299,101 @@ pub proof fn power_is_not_zero(power: Ratio, base: Ratio, p: Int, q: Int) {
   zero_powers(power, q)
   zero_powers(base, max(p, 0))
 }
+
+proof fn factor_cancels(a: Ratio, b: Ratio, factor: Ratio) {
+  require factor != Ratio.zero(), factor.times(a) == factor.times(b)
+  claim a == b
+
+  times_difference(factor, a, b)
+  prove a.minus(b) == Ratio.zero()
+  in_common_units([a, b])
+}
+
+pub proof fn solve_for_exponent(s: Ratio, v: Ratio, a: Ratio, p: Int, q: Int) {
+  spec (m, n, k) = (Ratio.whole(max(p, 0)), Ratio.whole(max(-p, 0)), Ratio.whole(q))
+
+  require q > 0, a.is_ratio(p, q), k.times(s).plus(n.times(v)) == m.times(v)
+
+  claim s == a.times(v)
+
+  clears_denominator(a, p, q)
+  times_associates(k, a, v)
+  times_distributes(v, k.times(a), n)
+  prove k.times(s) == k.times(a.times(v)) by {
+    in_common_units([k.times(s), k.times(a.times(v)), n.times(v)])
+  }
+
+  factor_cancels(s, a.times(v), k)
+}
+
+pub proof fn positive_factor_keeps_order(a: Ratio, b: Ratio, factor: Ratio) {
+  require Ratio.zero().below(factor)
+  claim factor.times(a).below(factor.times(b)) == a.below(b)
+
+  operations_by_parts(Ratio.zero(), 0, 1, factor, factor.p(), factor.q())
+  operations_by_parts(a, a.p(), a.q(), b, b.p(), b.q())
+  on_parts(factor, a)
+  on_parts(factor, b)
+  operations_by_parts(
+    factor.times(a),
+    factor.p() * a.p(),
+    factor.q() * a.q(),
+    factor.times(b),
+    factor.p() * b.p(),
+    factor.q() * b.q(),
+  )
+  scaling_keeps_order(a.p() * b.q(), b.p() * a.q(), factor.p() * factor.q())
+}
+
+pub proof fn roots_are_unique(a: Ratio, b: Ratio, base: Ratio, p: Int, q: Int) {
+  require q > 0, base != Ratio.zero(), a.is_power_of(base, p, q), b.is_power_of(base, p, q)
+  require q % 2 == 1 or (Ratio.zero().below(a) and Ratio.zero().below(b))
+  claim a == b
+
+  zero_powers(base, max(-p, 0))
+  factor_cancels(a.power(q), b.power(q), base.power(max(-p, 0)))
+  power_by_parts(a, a.p(), a.q(), q)
+  power_by_parts(b, b.p(), b.q(), q)
+  operations_by_parts(
+    a.power(q),
+    a.p().power(q),
+    a.q().power(q),
+    b.power(q),
+    b.p().power(q),
+    b.q().power(q),
+  )
+  power_of_product(a.p(), b.q(), q)
+  power_of_product(b.p(), a.q(), q)
+  prove q % 2 == 1 or (a.p() > 0 and b.p() > 0)
+  whole_roots_are_unique(a.p() * b.q(), b.p() * a.q(), q)
+  equal_by_value(a, b)
+}
+
+proof fn whole_roots_are_unique(a: Int, b: Int, count: Int) {
+  require count > 0, count % 2 == 1 or (a >= 0 and b >= 0), a.power(count) == b.power(count)
+  claim a == b
+
+  powers_rise(max(a, -a), max(b, -b), count)
+  powers_rise(max(b, -b), max(a, -a), count)
+  powers_rise(0, max(a, -a), count)
+  powers_keep_sign(max(a, -a), count)
+  powers_keep_sign(max(b, -b), count)
+}
+
+proof fn powers_rise(low: Int, high: Int, count: Int) {
+  require count > 0
+  decreases count
+  claim if 0 <= low < high { 0 <= low.power(count) < high.power(count) }
+
+  if count > 1 { powers_rise(low, high, count - 1) }
+}
+
+pub proof fn powers_keep_sign(base: Int, count: Int) {
+  require count >= 0
+  decreases count
+  claim if base >= 0 { base.power(count) >= 0 }
+  claim (-base).power(count) == if count % 2 == 0 { base.power(count) } else { -base.power(count) }
+  claim if count > 0 and 0 <= base <= 1 { base.power(count) == base }
+
+  if count > 0 { powers_keep_sign(base, count - 1) }
+}

@@ -163,6 +163,11 @@ pub spec fn Series.power(self, count: Int) -> Series {
   if count <= 0 { Series.one() } else { @times(@power(count - 1)) }
 }
 
+// Whether this is base^(p/q), up to its sign.
+pub spec fn Series.is_power_of(self, base: Series, p: Int, q: Int) -> Bool {
+  @power(q).times(base.power(max(-p, 0))) == base.power(max(p, 0))
+}
+
 // Where this series stops being base^(p/q), if its first term is right. That power may have no end,
 // so this compares self^q with base^p, or for a negative p, self^q × base^-p with 1. An error is as
 // far behind the first term there as it is in the series itself.

@@ -118,6 +118,22 @@ pub proof fn defect_of_sum(x: Series, a: Ratio, y: Series, z: Series) {
   )
 }
 
+proof fn defect_in_sum(x: Series, w: Series, a: Ratio, y: Series) {
+  claim defect(x.plus(w), a, y) == defect(x, a, y).plus(defect(w, a, y))
+
+  (k, dy) = (Series.constant(a), y.weighted())
+  weighted_sum(x, w)
+  times_distributes(dy, x, w)
+  times_distributes(y, x.weighted(), w.weighted())
+  times_distributes(k, y.times(x.weighted()), y.times(w.weighted()))
+  minus_swaps(
+    x.times(dy),
+    w.times(dy),
+    k.times(y.times(x.weighted())),
+    k.times(y.times(w.weighted())),
+  )
+}
+
 proof fn defect_times(x: Series, a: Ratio, y: Series, z: Series) {
   claim z.times(defect(x, a, y)) == x.times(z.times(y.weighted()))
     .minus(Series.constant(a).times(y.times(z).times(x.weighted())))
@@ -380,4 +396,110 @@ pub proof fn defect_of_term(x0: Ratio, v: Ratio, u: Series, a: Ratio, c: Ratio, 
   minus_sum(x.times(t.weighted()), x.times(steady), first.times(varying))
   times_difference(x, t.weighted(), steady)
   times_difference(first, w.plus(w.times(u)), varying)
+}
+
+// A change to the base makes no difference to a power until as far behind its first term.
+pub proof fn power_of_nearby_base(
+  y: Series,
+  x: Series,
+  nearby: Series,
+  a: Ratio,
+  p: Int,
+  q: Int,
+  base_end: Bound,
+  end: Bound,
+) {
+  spec (v, s) = (x.start().point(), y.start().point())
+
+  require starts_as_power(y, x, a, p, q),
+    starts_as_power(y, nearby, a, p, q),
+    nearby.start() == x.start()
+  require x.agrees_with(nearby, base_end), end.at_most(base_end.shifted(s.minus(v)))
+  require end.at_most(y.first_error_as_power(x, p, q))
+
+  claim end.at_most(y.first_error_as_power(nearby, p, q))
+
+  (change, reach) = (x.minus(nearby), end.shifted(v))
+  defect_shows_first_error(y, x, a, p, q)
+  defect_shows_first_error(y, nearby, a, p, q)
+  bound.shift_back(end, defect(x, a, y).start(), v)
+  bound.shift_back(end, defect(nearby, a, y).start(), v)
+  prove reach.at_most(defect(change, a, y).start()) by {
+    agreement(x, nearby, base_end)
+    defect_starts_late(change, base_end, a, y)
+    bound.shifts_add(base_end, s, v.neg())
+    bound.shift_back(end, base_end.shifted(s), v)
+  }
+
+  adds_back(x, nearby)
+  defect_in_sum(change, nearby, a, y)
+  start_of_sum(defect(change, a, y), defect(nearby, a, y))
+}
+
+proof fn defect_starts_late(x: Series, x_bound: Bound, a: Ratio, y: Series) {
+  require x_bound.at_most(x.start()), y != Series.zero()
+  claim x_bound.plus(y.start()).at_most(defect(x, a, y).start())
+
+  start_of_weighted(x)
+  if x_bound is :at(v) {
+    first_of_defect(x, v, a, y, y.start().point())
+  } else {
+    prove x.weighted() == Series.zero()
+  }
+}
+
+// Two series that start as the same power agree until one of them stops being that power.
+pub proof fn powers_are_unique(
+  y: Series,
+  z: Series,
+  x: Series,
+  a: Ratio,
+  p: Int,
+  q: Int,
+  end: Bound,
+) {
+  require starts_as_power(y, x, a, p, q), starts_as_power(z, x, a, p, q)
+  require q % 2 == 1 or (Ratio.zero().below(y.leading()) and Ratio.zero().below(z.leading()))
+  require end.at_most(y.first_error_as_power(x, p, q)), end.at_most(z.first_error_as_power(x, p, q))
+  claim y.agrees_with(z, end)
+
+  (v, error) = (x.start().point(), y.minus(z))
+  ratio.roots_are_unique(y.leading(), z.leading(), x.leading(), p, q)
+  defect_shows_first_error(y, x, a, p, q)
+  defect_shows_first_error(z, x, a, p, q)
+  bound.shift_back(end, defect(x, a, y).start(), v)
+  bound.shift_back(end, defect(x, a, z).start(), v)
+  prove end.shifted(v).at_most(defect(x, a, error).start()) by {
+    adds_back(y, z)
+    defect_of_sum(x, a, error, z)
+    start_of_sum(defect(x, a, error), defect(x, a, z))
+  }
+
+  start_of_defect(x, a, error)
+  prove end.at_most(error.start()) by { in_common_units([end.point(), v, error.start().point()]) }
+  agreement(y, z, end)
+}
+
+// A power that comes out even starts as one, and has no error.
+pub proof fn even_power(y: Series, x: Series, a: Ratio, p: Int, q: Int) {
+  require q > 0, p != 0, a.is_ratio(p, q), y.is_power_of(x, p, q)
+  claim if x == Series.zero() {
+    y == Series.zero()
+  } else {
+    starts_as_power(y, x, a, p, q) and y.first_error_as_power(x, p, q) is :endless
+  }
+
+  (m, n) = (max(p, 0), max(-p, 0))
+  start_of_product(y.power(q), x.power(n))
+  prove Series.zero().power(q) == Series.zero()
+  if x == Series.zero() {
+    prove x.power(m + n) == x and x.power(0) == Series.one()
+    if y != Series.zero() { start_of_power(y, q) }
+  } else {
+    start_of_power(x, m)
+    start_of_power(x, n)
+    start_of_power(y, q)
+    ratio.solve_for_exponent(y.start().point(), x.start().point(), a, p, q)
+    zero_difference(x.power(m), x.power(m))
+  }
 }
