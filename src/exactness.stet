@@ -254,13 +254,7 @@ proof fn true_value_starts_late(number: Number, truth: Series) {
   }
 
   starts_with_its_first_term(number)
-  prove if number.end().covers(truth.start().point()) {
-    number.series().at(truth.start().point()) == truth.leading()
-  }
-
-  prove if not number.known.is_empty() {
-    truth.at(number.series().start().point()) == number.series().leading()
-  }
+  series.agreeing_starts(number.series(), truth, number.end())
 }
 
 proof fn cut_describes(number: Number, exact: Series, limit: Bound, truth: Series) {

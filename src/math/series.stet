@@ -115,6 +115,11 @@ pub spec fn Series.epsilon() -> Series { Series.term(Ratio.one(), Ratio.one()) }
 // The coefficient of the largest term.
 pub inline spec fn Series.leading(self) -> Ratio { @at(@start().point()) }
 
+// Whether this series is the smaller. The largest term in which they differ decides.
+pub spec fn Series.below(self, other: Series) -> Bool {
+  @minus(other).leading().below(Ratio.zero())
+}
+
 // Whether two series have the same terms before the bound.
 pub spec fn Series.agrees_with(self, other: Series, bound: Bound) -> Bool {
   opaque

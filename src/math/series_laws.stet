@@ -394,3 +394,22 @@ pub proof fn infinitesimal_factor(a: Series, exponent: Ratio, factor: Series) {
   product_starts_after(a, :at(exponent), factor, factor.start())
   in_common_units([exponent, factor.start().point()])
 }
+
+pub proof fn agreeing_starts(a: Series, b: Series, bound: Bound) {
+  require a.agrees_with(b, bound)
+  claim a.start().nearer(bound) == b.start().nearer(bound)
+  claim if a.start().below(bound) { a.leading() == b.leading() }
+
+  prove if bound.covers(a.start().point()) { a.leading() == b.at(a.start().point()) }
+  prove if bound.covers(b.start().point()) { b.leading() == a.at(b.start().point()) }
+}
+
+pub proof fn order_is_total(a: Series, b: Series) {
+  claim a.below(b) == (a != b and not b.below(a))
+
+  difference = a.minus(b)
+  regroup(b.minus(a), difference.neg(), [a, b])
+  zero_difference(a, b)
+  prove b.minus(a).leading() == difference.leading().neg()
+  in_common_units([difference.leading()])
+}
