@@ -21,6 +21,25 @@ internal proof fn comparisons_are_right(a: Number, b: Number, x: Series, y: Seri
   }
 }
 
+internal proof fn signs_are_right(a: Number, x: Series) {
+  require a.describes(x)
+
+  claim if a.sign() returns sign {
+    match sign {
+      :less => x.below(Series.zero())
+      :equal => x == Series.zero()
+      :greater => Series.zero().below(x)
+      :undecided => a.terms().is_empty()
+    }
+  }
+
+  starts_with_its_first_term(a)
+  if Number(0) returns zero {
+    prove zero.describes(Series.zero())
+    comparisons_are_right(a, zero, x, Series.zero())
+  }
+}
+
 internal proof fn coefficients_are_right(a: Number, x: Series, exponent: Fraction) {
   require a.describes(x)
 
@@ -71,14 +90,11 @@ internal proof fn magnitudes_are_exact(a: Number, x: Series) {
     magnitude.describes(if x.below(Series.zero()) { x.neg() } else { x })
   }
 
-  if Number(0) returns zero {
-    prove zero.describes(Series.zero())
-    comparisons_are_right(a, zero, x, Series.zero())
-  }
-
+  signs_are_right(a, x)
   series.order_is_total(x, Series.zero())
   sums_are_exact(a, a, x, x)
-  if a.series().agrees_with(Series.zero(), a.end()) { prove a.describes(x.neg()) }
+  starts_with_its_first_term(a)
+  if a.terms().is_empty() { prove a.describes(x.neg()) }
 }
 
 // What `compare` says, in terms of the known terms' difference.
