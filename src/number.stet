@@ -1,6 +1,6 @@
 // The number type, and the ways to make one and to read its terms.
 
-part answers, exactness, meaning, notation, order, power_lemmas, powers, products, sums
+part answers, exactness, meaning, notation, order, power_lemmas, powers, products, sharpness, sums
 
 import ./fraction { Fraction }
 import ./math/bound { Bound }

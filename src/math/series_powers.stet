@@ -503,3 +503,43 @@ pub proof fn even_power(y: Series, x: Series, a: Ratio, p: Int, q: Int) {
     zero_difference(x.power(m), x.power(m))
   }
 }
+
+// A term that's added to the base changes the power, just as far behind its first term.
+pub proof fn changed_base_shows(
+  y: Series,
+  x: Series,
+  k: Ratio,
+  a: Ratio,
+  p: Int,
+  q: Int,
+  end: Bound,
+) {
+  spec (v, change) = (x.start().point(), Series.term(Ratio.one(), k))
+
+  require a != Ratio.zero(), v.below(k), x.plus(change).start() == x.start()
+  require starts_as_power(y, x, a, p, q), end.at_most(y.first_error_as_power(x, p, q))
+  require starts_as_power(y, x.plus(change), a, p, q),
+    end.at_most(y.first_error_as_power(x.plus(change), p, q))
+
+  claim end.at_most(:at(k.plus(a.times(v).minus(v))))
+
+  s = a.times(v)
+  defect_shows_first_error(y, x, a, p, q)
+  defect_shows_first_error(y, x.plus(change), a, p, q)
+  bound.shift_back(end, defect(x, a, y).start(), v)
+  bound.shift_back(end, defect(x.plus(change), a, y).start(), v)
+  prove end.shifted(v).at_most(defect(change, a, y).start()) by {
+    defect_in_sum(x, change, a, y)
+    start_of_sum(defect(x, a, y), defect(change, a, y))
+  }
+
+  prove defect(change, a, y).start() == :at(k.plus(s)) by {
+    first_of_defect(change, k, a, y, s)
+    ratio.times_difference(a, v, k)
+    prove v.minus(k) != Ratio.zero() by { in_common_units([v, k]) }
+    prove defect(change, a, y).at(k.plus(s)) != Ratio.zero()
+  }
+
+  bound.shift_back(end, :at(k.plus(s)), v)
+  ratio.plus_associates(k, s, v.neg())
+}
