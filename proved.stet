@@ -58,6 +58,9 @@ pub proof fn order_is_transitive(a: Number, b: Number, c: Number) {
   require a.compare(b) is :less, b.compare(c) is :less
 
   claim a.compare(c) is :less
+
+  // Without this the search is long, and an unrelated edit can lose it.
+  number.less_chains(a, b, c)
 }
 
 // Whether `truth` is an exact number that `rough` could stand for.

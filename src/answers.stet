@@ -97,6 +97,20 @@ internal proof fn magnitudes_are_exact(a: Number, x: Series) {
   if a.terms().is_empty() { prove a.describes(x.neg()) }
 }
 
+pub proof fn less_chains(a: Number, b: Number, c: Number) {
+  require a.compare(b) is :less, b.compare(c) is :less
+
+  claim a.compare(c) is :less
+
+  (first, second) = (a.series().minus(b.series()), b.series().minus(c.series()))
+  compare_reads_the_difference(a, b)
+  compare_reads_the_difference(b, c)
+  compare_reads_the_difference(a, c)
+  regroup(a.series().minus(c.series()), first.plus(second), [a.series(), b.series(), c.series()])
+  series.negatives_add(first, second)
+  prove order_of(a, c) is :less
+}
+
 // What `compare` says, in terms of the known terms' difference.
 spec fn order_of(a: Number, b: Number) -> Order {
   end = a.end().nearer(b.end())

@@ -34,11 +34,16 @@ pub spec fn Number.knows(self, exponent: Fraction) -> Bool { @horizon.knows(expo
 // Write `Number(3)` or `Number(1, 3)` for an ordinary number.
 pub fn Number.new(numerator: Int, denominator: Int = 1) -> Number {
   require denominator != 0
+  claim result.is_exactly(Series.constant(Fraction(numerator, denominator).value()))
 
   Number.from_fraction(Fraction(numerator, denominator))
 }
 
-pub fn Number.from_fraction(value: Fraction) -> Number { Number.term(value, Fraction(0)) }
+pub fn Number.from_fraction(value: Fraction) -> Number {
+  claim result.is_exactly(Series.constant(value.value())) and result.chosen_terms is none
+
+  Number.term(value, Fraction(0))
+}
 
 // The infinitesimal, ε.
 pub fn Number.epsilon() -> Number { Number.term(Fraction(1), Fraction(1)) }
@@ -56,7 +61,11 @@ pub fn Number.term(coefficient: Fraction, exponent: Fraction) -> Number {
 }
 
 // Returns O(ε^exponent), of which all that's known is that it has no term with a lower exponent.
-pub fn Number.unknown(exponent: Fraction) -> Number { Number.blank(:at(exponent), none) }
+pub fn Number.unknown(exponent: Fraction) -> Number {
+  claim result.terms().is_empty() and result.end() == :at(exponent.value())
+
+  Number.blank(:at(exponent), none)
+}
 
 // Returns this number with at most `count` leading terms. What's computed from it keeps that many
 // too, and if both operands have a count of their own, the larger one.
@@ -85,11 +94,17 @@ pub fn Number.terms(self) -> [Term] { @known }
 
 // The lowest exponent whose term isn't known, or none if the number is exact.
 pub fn Number.unknown_from(self) -> Fraction? {
+  claim @end() == if result is some(end) { :at(end.value()) } else { :endless }
+
   if @horizon is :at(end) { end } else { none }
 }
 
 // Whether the known terms are the whole number.
-pub fn Number.is_exact(self) -> Bool { @horizon is :endless }
+pub fn Number.is_exact(self) -> Bool {
+  claim result == (@end() is :endless)
+
+  @horizon is :endless
+}
 
 // Returns the coefficient of ε^exponent, or fails with :undecided if it isn't known.
 pub fn Number.coefficient(self, exponent: Fraction) -> Fraction fails Problem {

@@ -94,9 +94,17 @@ internal spec fn Number.is_power_of(self, base: Number, exponent: Fraction) -> B
     )
 }
 
-pub fn Number.powi(self, exponent: Int) -> Number fails Problem { @pow(Fraction(exponent)) }
+pub fn Number.powi(self, exponent: Int) -> Number fails Problem {
+  claim if succeeds { result.is_power_of(self, Fraction(exponent)) }
 
-pub fn Number.sqrt(self) -> Number fails Problem { @pow(Fraction(1, 2)) }
+  @pow(Fraction(exponent))
+}
+
+pub fn Number.sqrt(self) -> Number fails Problem {
+  claim if succeeds { result.is_power_of(self, Fraction(1, 2)) }
+
+  @pow(Fraction(1, 2))
+}
 
 // A power of zero, or of a number that may be zero or have either sign.
 fn Number.pow_without_terms(self, exponent: Fraction) -> Number fails Problem {

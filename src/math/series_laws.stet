@@ -413,3 +413,13 @@ pub proof fn order_is_total(a: Series, b: Series) {
   prove b.minus(a).leading() == difference.leading().neg()
   in_common_units([difference.leading()])
 }
+
+pub proof fn negatives_add(a: Series, b: Series) {
+  require a.leading().below(Ratio.zero()), b.leading().below(Ratio.zero())
+  claim a.plus(b).start() == a.start().nearer(b.start()) and a.plus(b).leading().below(Ratio.zero())
+
+  first = a.start().nearer(b.start()).point()
+  start_of_sum(a, b)
+  in_common_units([a.at(first), b.at(first)])
+  prove a.plus(b).at(first).below(Ratio.zero())
+}
