@@ -1,6 +1,6 @@
 import infinitesimal { Fraction, Number }
 import ./helpers { polynomial, power, unknown }
-import ./model { Sample, describes }
+import ./model { Sample, Series, describes }
 
 test "exponents add up" {
   expect "{Number.epsilon().mul(Number.omega())}" == "1"
@@ -25,4 +25,25 @@ test "products agree with the model" (a: Sample, b: Sample) {
   if a.number().is_exact() and b.number().is_exact() {
     expect product.is_exact() or product.terms().size == product.max_terms()
   }
+}
+
+test "long products with uneven exponents agree with the model" {
+  var x = Series {}, y = Series {}
+  var a = Number(0).keeping(900), b = Number(0).keeping(900)
+  for n in 1..=30 {
+    x.put(n * n, Fraction(n))
+    a = a.add(Number.term(Fraction(n), Fraction(n * n, 6)))
+    y.put(7 * n - 40, Fraction(1, n))
+    b = b.add(Number.term(Fraction(1, n), Fraction(7 * n - 40, 6)))
+  }
+
+  product = a.mul(b)
+  expect product.is_exact() and describes(product, x.times(y))
+  expect product.div(b).compare(a) == :equal
+}
+
+test "like terms are combined when their exponents outgrow an Int" {
+  tiny = power(Int.max_value(), 3).powi(Int.max_value())
+  square = Number(1).add(tiny).mul(Number(1).sub(tiny))
+  expect square.compare(Number(1).sub(tiny.mul(tiny))) == :equal
 }
