@@ -86,6 +86,9 @@ proof fn append_next(
     term.value(),
   ])
   regroup(term.value().plus(rest).minus(term.value()), rest, [term.value(), rest])
+  // What's to come starts at this term, unless that's zero.
+  series.start_of_sum(term.value(), rest)
+  cases term.coefficient.value() == Ratio.zero(), before.end().covers(term.exponent.value())
 }
 
 // The same for a quotient or a power, where each term that's found adds smaller ones to the queue.
