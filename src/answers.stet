@@ -34,10 +34,7 @@ internal proof fn signs_are_right(a: Number, x: Series) {
   }
 
   starts_with_its_first_term(a)
-  if Number(0) returns zero {
-    prove zero.describes(Series.zero())
-    comparisons_are_right(a, zero, x, Series.zero())
-  }
+  if Number(0) returns zero { comparisons_are_right(a, zero, x, Series.zero()) }
 }
 
 internal proof fn coefficients_are_right(a: Number, x: Series, exponent: Fraction) {
@@ -94,7 +91,6 @@ internal proof fn magnitudes_are_exact(a: Number, x: Series) {
   series.order_is_total(x, Series.zero())
   sums_are_exact(a, a, x, x)
   starts_with_its_first_term(a)
-  if a.terms().is_empty() { prove a.describes(x.neg()) }
 }
 
 pub proof fn less_chains(a: Number, b: Number, c: Number) {
@@ -196,11 +192,8 @@ proof fn order_holds_of_truth(a: Number, b: Number, x: Series, y: Series, order:
   }
 
   (known, truth, end) = (a.series().minus(b.series()), x.minus(y), a.end().nearer(b.end()))
-  prove known.agrees_with(truth, end)
   series.agreeing_starts(known, truth, end)
-  series.agreement(a.series(), b.series(), end)
   series.order_is_total(x, y)
-  series.zero_difference(x, y)
 }
 
 proof fn describes_both(rough: Number, other: Number, truth: Series) {
@@ -208,8 +201,4 @@ proof fn describes_both(rough: Number, other: Number, truth: Series) {
   require rough.series().agrees_with(other.series(), rough.end())
     or other.series().agrees_with(rough.series(), rough.end())
   claim rough.describes(truth)
-
-  prove other.series().agrees_with(truth, rough.end())
-
-  series.agreement_chains(rough.series(), other.series(), truth, rough.end())
 }

@@ -115,7 +115,6 @@ internal proof fn whole_powers_are_exact(a: Number, x: Series, count: Size) {
   claim if a.powi(count) returns power { power.describes(x.power(count)) }
 
   if a.powi(count) returns power and Fraction(count) returns exponent {
-    prove x.power(0) == Series.one()
     if count > 0 {
       prove x.power(count).power(1) == x.power(count)
       power_describes(a, x, exponent, power, x.power(count))
@@ -133,7 +132,6 @@ proof fn power_holds_of_truth(a: Number, x: Series, exponent: Fraction, power: N
 
   starts_with_its_first_term(a)
   true_value_starts_late(a, x)
-  exponent.value_has_parts()
   series.power_of_nearby_base(
     power.series(),
     a.series(),
@@ -155,13 +153,9 @@ proof fn power_describes(a: Number, x: Series, exponent: Fraction, power: Number
   claim power.describes(truth)
 
   starts_with_its_first_term(a)
-  true_value_starts_late(a, x)
-  exponent.value_has_parts()
   series.even_power(truth, x, exponent.value(), p, q)
   if a.known.is_empty() {
     ratio.positive_factor_keeps_order(x.start().point(), a.end().point(), exponent.value())
-    prove power.end().at_most(truth.start())
-    series.agreement(Series.zero(), truth, power.end())
   } else {
     power_holds_of_truth(a, x, exponent, power)
     series.powers_are_unique(power.series(), truth, x, exponent.value(), p, q, power.end())
@@ -195,15 +189,11 @@ proof fn quotient_multiplies_back(a: Number, b: Number, x: Series, y: Series, qu
       in_common_units([q.start().point(), quotient.end().point(), v])
     }
 
-    prove a.series().start() == q.start().shifted(v)
-    starts_with_its_first_term(a)
     prove a.start() == q.start().shifted(v)
     prove reach.at_most(q.start().plus(b.end())) by {
       scaled_end = b.end().shifted(v.neg().plus(v.neg())).plus(q.start().shifted(v))
-      prove quotient.end().at_most(scaled_end)
       prove scaled_end == q.start().plus(b.end()).shifted(v.neg()) by {
         (k, l) = (b.end().point(), q.start().point())
-        ratio.plus_associates(v.neg(), v.neg(), v)
         ratio.plus_swaps(k, v.neg().plus(v.neg()), l, v)
       }
 
@@ -218,9 +208,7 @@ proof fn quotient_multiplies_back(a: Number, b: Number, x: Series, y: Series, qu
     series.agreement(b.series(), y, b.end())
   }
 
-  series.agreement(q.times(b.series()), q.times(y), reach)
   series.agreement_chains(a.series(), q.times(b.series()), q.times(y), reach)
-  series.agreement_chains(x, a.series(), q.times(y), reach)
 }
 
 // AB - xy is B(A - x) + x(B - y), and each of those starts at the limit or after it.
@@ -254,7 +242,6 @@ proof fn true_value_starts_late(number: Number, truth: Series) {
   }
 
   starts_with_its_first_term(number)
-  series.agreeing_starts(number.series(), truth, number.end())
 }
 
 proof fn cut_describes(number: Number, exact: Series, limit: Bound, truth: Series) {

@@ -61,7 +61,6 @@ proof fn Fraction.has_value(self, value: Ratio, p: Int, q: Int) {
   require q != 0, @is_ratio(p, q), value.is_ratio(p, q)
   claim @value() == value
 
-  ratio.same_ratio(@value(), @p(), @q(), p, q)
   ratio.equal_by_parts(@value(), value, p, q)
 }
 
@@ -78,8 +77,6 @@ proof fn values_keep_sign(a: Fraction) {
   about a.value()
   claim (a.p() == 0) == (a.value() == Ratio.zero())
   claim (a.p() < 0) == a.value().below(Ratio.zero())
-
-  ratio.operations_by_parts(a.value(), a.p(), a.q(), Ratio.zero(), 0, 1)
 }
 
 // Write `Fraction(3)` or `Fraction(1, 3)`. If the denominator could be zero, use `div`.

@@ -50,7 +50,6 @@ proof fn power_from_roots(base: Fraction, power: Fraction, top: Int, bottom: Int
   claim power.value().is_power_of(base.value(), p, q)
 
   (left, right) = (power.value().power(q), base.value().power(n))
-  parts_of_values(base, power)
   ratio.power_by_parts(power.value(), power.p(), power.q(), q)
   ratio.power_by_parts(base.value(), base.p(), base.q(), n)
   ratio.operations_by_parts(
@@ -61,7 +60,6 @@ proof fn power_from_roots(base: Fraction, power: Fraction, top: Int, bottom: Int
     base.p().power(n),
     base.q().power(n),
   )
-  prove base.value().power(0) == Ratio.one()
   if p < 0 {
     raise_both_sides(power.p(), top, power.q(), bottom, n, q)
     ratio.equal_by_parts(
@@ -83,9 +81,6 @@ proof fn raise_both_sides(a: Int, x: Int, b: Int, y: Int, n: Int, q: Int) {
   power_of_product(a, x.power(n), q)
   power_of_product(b, y.power(n), q)
   power_of_power(x, n, q)
-  power_of_power(x, q, n)
-  power_of_power(y, n, q)
-  power_of_power(y, q, n)
 }
 
 proof fn same_as_bigs_power(base: Int, count: Int) {
@@ -145,13 +140,6 @@ fn floor_root(number: Integer, degree: Int) -> Integer {
 
   var guess = Integer.from_int(1).shl(number.magnitude.bit_length().ceil_div(degree))
   loop {
-    invariant guess.value() >= 0
-
-    proof {
-      same_as_bigs_power(guess.value(), degree - 1)
-      ratio.powers_keep_sign(guess.value(), degree - 1)
-    }
-
     cofactor = floor_quotient(number, guess.pow(degree - 1))
     next = floor_quotient(guess.mul_int(degree - 1).add(cofactor), Integer.from_int(degree))
     if next.compare(guess) >= 0 { return guess }

@@ -86,9 +86,9 @@ proof fn append_next(
     term.value(),
   ])
   regroup(term.value().plus(rest).minus(term.value()), rest, [term.value(), rest])
+
   // What's to come starts at this term, unless that's zero.
   series.start_of_sum(term.value(), rest)
-  cases term.coefficient.value() == Ratio.zero(), before.end().covers(term.exponent.value())
 }
 
 // The same for a quotient or a power, where each term that's found adds smaller ones to the queue.
@@ -148,7 +148,6 @@ proof fn split_at(terms: [Term], at: Int) {
   }
 
   split_first(terms[at..])
-  prove if at < terms.size { terms[at..][1..] == terms[at + 1..] }
 }
 
 proof fn starts_with_its_first_term(number: Number) {

@@ -75,7 +75,7 @@ pub fn Number.keeping(self, count: TermCount) -> Number {
 
   var kept = Number.blank(@horizon, count)
   for at, term in @known {
-    invariant kept.chosen_terms == count
+    // What's kept lacks only the terms to come, until one is dropped.
     invariant kept.is_building(@series(), @end(), sum_of(@known[at..]))
 
     spec before = kept

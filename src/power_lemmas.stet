@@ -171,9 +171,6 @@ proof fn Recurrence.step(
   )
   series.plus_associates(rest, t.times(@a_du()), w.neg().times(@u))
   series.smaller_terms_leave_the_first(y, t)
-  prove rest.plus(@feedback(t, w)).start().covers(e) by {
-    series.start_of_sum(rest, @feedback(t, w))
-  }
 
   prove rest.plus(@feedback(t, w)).start().covers(@start.exponent.value())
 }
@@ -185,11 +182,9 @@ proof fn Recurrence.finish(self, power: Number, queued: Series) {
   (y, x, a) = (power.series(), @base.series(), @exponent.value())
   starts_with_its_first_term(@base)
   @splits_base()
-  @exponent.value_has_parts()
   series.defect_shows_first_error(y, x, a, @exponent.p(), @exponent.q())
   series.start_of_product(@inverse.value(), series.defect(x, a, y))
   prove @lacking(y).start() == y.first_error_as_power(x, @exponent.p(), @exponent.q())
-  prove power.stops_at(@lacking(y).start(), @limit())
 }
 
 proof fn weight_each(terms: [Term], a: Ratio, weighted: [Term]) {
@@ -205,7 +200,6 @@ proof fn weight_each(terms: [Term], a: Ratio, weighted: [Term]) {
 
   split_first(terms)
   split_first(weighted)
-  series.start_of_weighted(sum_of(terms))
   if not terms.is_empty() {
     (c, e) = (terms[0].coefficient.value(), terms[0].exponent.value())
     weight_each(terms[1..], a, weighted[1..])

@@ -32,7 +32,6 @@ internal fn ProductQueue.add(edit self, take factor: Term, take terms: [Term]) {
     .nearer(start_of(terms).shifted(factor.exponent.value()))
     .at_most(@front())
 
-  proof split_first(terms)
   first = terms.first() else return
   proof {
     series.times_distributes(factor.value(), first.value(), sum_of(terms[1..]))
@@ -62,7 +61,6 @@ pub fn ProductQueue.pop(edit self, horizon: Horizon) -> Term? {
     var total = @pop_product()
     while @heap.rows.first() is some(next) and next.leading.exponent.compare(total.exponent) == 0 {
       invariant (old self).total() == total.value().plus(@total())
-      invariant horizon.value().covers(total.exponent.value())
       invariant Bound.at(total.exponent.value()).at_most(@front())
 
       spec before = total
@@ -78,7 +76,6 @@ pub fn ProductQueue.pop(edit self, horizon: Horizon) -> Term? {
     if not total.coefficient.is_zero() { return total }
   }
 
-  proof starts_at_front(self)
   none
 }
 
@@ -91,7 +88,6 @@ fn ProductQueue.pop_product(edit self) -> Term {
   row = @heap.pop()
   spec others = total_of(@heap.rows)
   proof total_after_adding(@heap.rows, row, before)
-  prove (old self).front().at_most(@front())
   Row { leading, factor, rest } = take row
   spec tail = factor.value().times(sum_of(rest))
   @add(factor, rest)
@@ -145,22 +141,15 @@ proof fn total_after_adding(before: [Row], row: Row, after: [Row]) {
 
   total_ignores_order(after, before + [row])
   total_without(before + [row], before.size)
-  prove (before + [row]).without(before.size) == before
 }
 
 proof fn total_without(rows: [Row], at: Int) {
   require 0 <= at < rows.size
   claim total_of(rows) == total_of(rows.without(at)).plus(rows[at].value())
 
-  prove total_of(rows) == rows[0].value().plus(total_of(rows[1..]))
-
   if at > 0 {
     total_without(rows[1..], at - 1)
-    prove rows.without(at)[1..] == rows[1..].without(at - 1)
-    prove total_of(rows.without(at)) == rows[0].value().plus(total_of(rows[1..].without(at - 1)))
     series.plus_associates(rows[0].value(), total_of(rows[1..].without(at - 1)), rows[at].value())
-  } else {
-    prove rows.without(0) == rows[1..]
   }
 }
 
@@ -170,7 +159,6 @@ proof fn total_ignores_order(a: [Row], b: [Row]) {
   claim total_of(a) == total_of(b)
 
   if not a.is_empty() and b.find_where(row => identical(row, a[0])) is some(at) {
-    total_without(a, 0)
     total_without(b, at)
     total_ignores_order(a.without(0), b.without(at))
   }

@@ -20,14 +20,11 @@ pub fn Number.mul(self, other: Number) -> Number {
     pending.add(term, other.known)
     proof {
       split_last(@known[..at], term)
-      prove @known[..at + 1] == @known[..at] + [term]
       series.times_distributes(other.series(), sum_of(@known[..at]), term.value())
     }
   }
 
-  prove @known[..@known.size] == @known
   while pending.pop(product.horizon) is some(term) {
-    invariant product.inherits_count(self, other)
     invariant product.is_building(exact, limit, pending.total())
 
     spec (before, given) = (product, term)
@@ -74,9 +71,7 @@ pub fn Number.div(self, divisor: Number) -> Number fails Problem {
   // This is long division, with the remainder kept divided by the divisor's leading term.
   var remainder = ProductQueue()
   remainder.add(inverse, @known)
-  prove remainder.total() == scaled_remainder(self, divisor, inverse, Series.zero())
   while remainder.pop(quotient.horizon) is some(term) {
-    invariant quotient.inherits_count(self, divisor)
     invariant quotient.awaits(
       scaled_remainder(self, divisor, inverse, quotient.series()),
       limit,

@@ -43,7 +43,6 @@ fn raise(edit rows: List<Row>, from: Size) {
 
   var at = from
   while at > 0 and leads(rows[at], rows[(at - 1) / 2]) {
-    invariant at < rows.size and is_permutation(rows, old rows)
     invariant every i in 1..rows.size { i == at or in_place(rows, parent_of(i), i) }
     invariant every i in 1..rows.size {
       at == 0 or parent_of(i) != at or in_place(rows, parent_of(at), i)
@@ -62,7 +61,6 @@ fn lower_top(edit rows: List<Row>) {
 
   var at = 0
   while 2 * at + 1 < rows.size {
-    invariant at >= 0 and is_permutation(rows, old rows)
     invariant every i in 1..rows.size { parent_of(i) == at or in_place(rows, parent_of(i), i) }
     invariant every i in 1..rows.size {
       at == 0 or parent_of(i) != at or in_place(rows, parent_of(at), i)

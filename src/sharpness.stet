@@ -22,9 +22,13 @@ internal proof fn sums_know_all_they_can(a: Number, b: Number, rival: Series, en
   has_two_true_values(b)
   series.plus_associates(y, x, a.first_unknown())
   series.plus_associates(x, y, b.first_unknown())
+
+  // The rival fits the sum of the known terms,
   prove rival.agrees_with(x.plus(y), end)
+
+  // and that sum with either operand's first unknown term.
   prove rival.agrees_with(x.plus(a.first_unknown()).plus(y), end)
-  prove rival.agrees_with(x.plus(y.plus(b.first_unknown())), end)
+    and rival.agrees_with(x.plus(y.plus(b.first_unknown())), end)
   change_goes_unseen(rival, x.plus(y), a.first_unknown(), end)
   change_goes_unseen(rival, x.plus(y), b.first_unknown(), end)
 }
@@ -44,7 +48,6 @@ internal proof fn products_know_all_they_can(a: Number, b: Number, rival: Series
   prove rival.agrees_with(a.series().times(y), end)
   prove rival.agrees_with(a.series().plus(a.first_unknown()).times(y), end)
   prove rival.agrees_with(x.times(b.series()), end)
-  prove rival.agrees_with(x.times(b.series().plus(b.first_unknown())), end)
   changed_factor_goes_unseen(rival, y, a.series(), a.first_unknown(), end)
   changed_factor_goes_unseen(rival, x, b.series(), b.first_unknown(), end)
 }
@@ -71,7 +74,6 @@ internal proof fn quotients_know_all_they_can(a: Number, b: Number, rival: Serie
     change_goes_unseen(back, a.series(), a.first_unknown(), reach)
     bound.shift_back(end, a.end(), v)
     changed_factor_goes_unseen(x, rival, b.series(), b.first_unknown(), reach)
-    series.agreeing_starts(x, back, reach)
     series.start_of_product(rival, b.series())
     divisor_limits_quotient(end, a.start(), rival.start(), v, b.end())
   }
@@ -97,8 +99,6 @@ internal proof fn powers_know_all_they_can(
 
   has_two_true_values(a)
   starts_with_its_first_term(a)
-  true_value_starts_late(a, a.series().plus(a.first_unknown()))
-  prove series.starts_as_power(rival, a.series(), exponent.value(), p, q)
   if a.end() is :at(k) {
     series.changed_base_shows(rival, a.series(), k, exponent.value(), p, q, end)
   }
@@ -127,7 +127,6 @@ proof fn change_goes_unseen(answer: Series, before: Series, change: Series, end:
   claim end.at_most(change.start())
 
   series.agreement_chains(before.plus(change), answer, before, end)
-  regroup(before.plus(change).minus(before), change, [before, change])
 }
 
 proof fn changed_factor_goes_unseen(

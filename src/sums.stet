@@ -22,7 +22,6 @@ pub fn Number.add(self, other: Number) -> Number {
   var left = 0, right = 0
   while left < @known.size and right < other.known.size {
     invariant sum.inherits_count(self, other) and sum.known.size <= left + right
-    invariant 0 <= left <= @known.size and 0 <= right <= other.known.size
     invariant sum.is_building(
       exact,
       limit,
@@ -61,13 +60,9 @@ pub fn Number.add(self, other: Number) -> Number {
 
   // One operand has run out, and what's left of the other follows.
   rest = if left < @known.size { @known[left..] } else { other.known[right..] }
-  proof {
-    split_at(@known, left)
-    split_at(other.known, right)
-  }
+  proof { split_at(@known, left) }
 
   prove in_order(rest)
-  prove sum.is_building(exact, limit, sum_of(rest))
   for at, term in rest {
     invariant sum.inherits_count(self, other) and sum.known.size <= left + right + at
     invariant sum.is_building(exact, limit, sum_of(rest[at..]))

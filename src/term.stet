@@ -102,9 +102,7 @@ internal proof fn split_last(terms: [Term], last: Term) {
 
   if not terms.is_empty() {
     split_last(terms[1..], last)
-    prove (terms + [last])[1..] == terms[1..] + [last]
     prove sum_of(terms + [last]) == terms[0].value().plus(sum_of(terms[1..] + [last]))
-    prove sum_of(terms) == terms[0].value().plus(sum_of(terms[1..]))
     regroup(sum_of(terms + [last]), sum_of(terms).plus(last.value()), [
       terms[0].value(),
       sum_of(terms[1..]),
@@ -119,7 +117,6 @@ internal proof fn negate_each(terms: [Term], negated: [Term]) {
   claim sum_of(negated) == sum_of(terms).neg()
 
   if not terms.is_empty() { negate_each(terms[1..], negated[1..]) }
-  series.equal_where_they_would_differ(sum_of(negated), sum_of(terms).neg())
   if not terms.is_empty() {
     prove sum_of(terms) == terms[0].value().plus(sum_of(terms[1..]))
     prove sum_of(negated) == negated[0].value().plus(sum_of(negated[1..]))
@@ -147,8 +144,6 @@ internal proof fn multiply_each(terms: [Term], factor: Term, products: [Term]) {
     ])
   }
 
-  split_first(terms)
-  split_first(products)
   if not terms.is_empty() {
     multiply_each(terms[1..], factor, products[1..])
     series.times_distributes(factor.value(), terms[0].value(), sum_of(terms[1..]))

@@ -58,8 +58,6 @@ proof fn same_denominators(p: Int, q: Int, other_p: Int, other_q: Int, d: Int) {
   if has_denominator(p, q, d) {
     top = p * d / q
     prove top * q == p * d
-    prove top * other_q * q == other_p * d * q
-    prove top * other_q == other_p * d
   }
 }
 
@@ -69,7 +67,6 @@ pub proof fn equal_by_value(a: Ratio, b: Ratio) {
   if a.is_ratio(b.p(), b.q()) {
     same_denominators(a.top, a.bottom, b.top, b.bottom, a.bottom)
     same_denominators(b.top, b.bottom, a.top, a.bottom, b.bottom)
-    prove a.bottom == b.bottom
   }
 }
 

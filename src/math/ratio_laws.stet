@@ -13,10 +13,6 @@ pub proof fn operations_by_parts(a: Ratio, p: Int, q: Int, b: Ratio, r: Int, s: 
   claim (a == b) == (p * s == r * q)
 
   equal_by_value(a, b)
-  prove a.p() * b.q() * (q * s) == p * s * (a.q() * b.q())
-  prove b.p() * a.q() * (q * s) == r * q * (a.q() * b.q())
-  prove a.p() * b.p() * (q * s) == p * r * (a.q() * b.q())
-  scaling_keeps_order(a.p() * b.q(), b.p() * a.q(), q * s)
   scaling_keeps_order(p * s, r * q, a.q() * b.q())
   same_ratio(a.plus(b), a.p() * b.q() + b.p() * a.q(), a.q() * b.q(), p * s + r * q, q * s)
   same_ratio(a.times(b), a.p() * b.p(), a.q() * b.q(), p * r, q * s)
@@ -31,8 +27,6 @@ proof fn scaling_keeps_order(m: Int, n: Int, factor: Int) {
 pub proof fn same_ratio(a: Ratio, p: Int, q: Int, r: Int, s: Int) {
   require q != 0, a.is_ratio(p, q), p * s == r * q
   claim a.is_ratio(r, s)
-
-  prove a.p() * s * q == r * a.q() * q
 }
 
 pub proof fn equal_by_parts(a: Ratio, b: Ratio, p: Int, q: Int) {
@@ -64,7 +58,6 @@ pub proof fn times_commutes(a: Ratio, b: Ratio) {
 pub proof fn times_associates(a: Ratio, b: Ratio, c: Ratio) {
   claim a.times(b).times(c) == a.times(b.times(c))
 
-  on_parts(a, b)
   on_parts(b, c)
   operations_by_parts(a.times(b), a.p() * b.p(), a.q() * b.q(), c, c.p(), c.q())
   operations_by_parts(a, a.p(), a.q(), b.times(c), b.p() * c.p(), b.q() * c.q())
@@ -81,7 +74,6 @@ pub proof fn times_distributes(a: Ratio, b: Ratio, c: Ratio) {
 
   (left, right) = (a.times(b.plus(c)), a.times(b).plus(a.times(c)))
   (top, bottom) = (b.p() * c.q() + c.p() * b.q(), b.q() * c.q())
-  on_parts(b, c)
   on_parts(a, b)
   on_parts(a, c)
   operations_by_parts(a, a.p(), a.q(), b.plus(c), top, bottom)
@@ -93,7 +85,6 @@ pub proof fn times_distributes(a: Ratio, b: Ratio, c: Ratio) {
     a.p() * c.p(),
     a.q() * c.q(),
   )
-  same_ratio(right, a.p() * top * a.q(), a.q() * bottom * a.q(), a.p() * top, a.q() * bottom)
   equal_by_parts(left, right, a.p() * top, a.q() * bottom)
 }
 
@@ -128,7 +119,6 @@ pub proof fn counts_add(unit: Unit, a: Ratio, b: Ratio) {
   if unit.measures(a) and unit.measures(b) {
     (m, n, d) = (unit.count(a), unit.count(b), unit.per_one)
     operations_by_parts(a, m, d, b, n, d)
-    same_ratio(a.plus(b), m * d + n * d, d * d, m + n, d)
     unit.measure(a.plus(b), m + n)
   }
 }
@@ -141,7 +131,6 @@ pub proof fn counts_negate(unit: Unit, a: Ratio) {
 
   if unit.measures(a) {
     operations_by_parts(a, unit.count(a), unit.per_one, a, a.p(), a.q())
-    unit.measure(a.neg(), -unit.count(a))
   }
 }
 
@@ -167,14 +156,12 @@ pub proof fn in_common_units(ratios: [Ratio]) {
   claim every a in ratios { unit.measures(a) }
   claim unit.measures(Ratio.zero()) and unit.count(Ratio.zero()) == 0
 
-  unit.measure(Ratio.zero(), 0)
   if ratios.first() is some(first) {
     coarser = common_unit(ratios[1..])
     in_common_units(ratios[1..])
     prove unit.per_one == first.q() * coarser.per_one
     unit.measure(first, first.p() * coarser.per_one)
     prove every a in ratios[1..] { unit.measures(a) } by {
-      prove a.is_ratio(coarser.count(a), coarser.per_one)
       unit.measure(a, coarser.count(a) * first.q())
     }
   }
@@ -218,8 +205,6 @@ pub proof fn order_is_total(a: Ratio, b: Ratio) {
 pub proof fn order_is_transitive(a: Ratio, b: Ratio, c: Ratio) {
   about a.below(b), b.below(c)
   claim if a.below(b) and b.below(c) { a.below(c) }
-
-  in_common_units([a, b, c])
 }
 
 pub proof fn times_neg(a: Ratio, b: Ratio) {
@@ -231,9 +216,6 @@ pub proof fn times_neg(a: Ratio, b: Ratio) {
 
 pub proof fn wholes_add(m: Int, n: Int) {
   claim Ratio.whole(m).plus(Ratio.whole(n)) == Ratio.whole(m + n)
-
-  on_parts(Ratio.whole(m), Ratio.whole(n))
-  equal_by_value(Ratio.whole(m).plus(Ratio.whole(n)), Ratio.whole(m + n))
 }
 
 pub proof fn doubling(a: Ratio) {
@@ -272,7 +254,6 @@ pub proof fn times_swaps(a: Ratio, b: Ratio, c: Ratio) {
   claim a.times(b.times(c)) == b.times(a.times(c))
 
   times_associates(a, b, c)
-  times_associates(b, a, c)
 }
 
 // q × p/q + max(-p, 0) is max(p, 0).
@@ -296,7 +277,6 @@ pub proof fn power_is_not_zero(power: Ratio, base: Ratio, p: Int, q: Int) {
   require power.is_power_of(base, p, q), q > 0, base != Ratio.zero()
   claim power != Ratio.zero()
 
-  zero_powers(power, q)
   zero_powers(base, max(p, 0))
 }
 
@@ -305,7 +285,6 @@ proof fn factor_cancels(a: Ratio, b: Ratio, factor: Ratio) {
   claim a == b
 
   times_difference(factor, a, b)
-  prove a.minus(b) == Ratio.zero()
   in_common_units([a, b])
 }
 
@@ -331,7 +310,6 @@ pub proof fn positive_factor_keeps_order(a: Ratio, b: Ratio, factor: Ratio) {
   claim factor.times(a).below(factor.times(b)) == a.below(b)
 
   operations_by_parts(Ratio.zero(), 0, 1, factor, factor.p(), factor.q())
-  operations_by_parts(a, a.p(), a.q(), b, b.p(), b.q())
   on_parts(factor, a)
   on_parts(factor, b)
   operations_by_parts(
@@ -342,7 +320,6 @@ pub proof fn positive_factor_keeps_order(a: Ratio, b: Ratio, factor: Ratio) {
     factor.p() * b.p(),
     factor.q() * b.q(),
   )
-  scaling_keeps_order(a.p() * b.q(), b.p() * a.q(), factor.p() * factor.q())
 }
 
 pub proof fn roots_are_unique(a: Ratio, b: Ratio, base: Ratio, p: Int, q: Int) {
@@ -354,17 +331,7 @@ pub proof fn roots_are_unique(a: Ratio, b: Ratio, base: Ratio, p: Int, q: Int) {
   factor_cancels(a.power(q), b.power(q), base.power(max(-p, 0)))
   power_by_parts(a, a.p(), a.q(), q)
   power_by_parts(b, b.p(), b.q(), q)
-  operations_by_parts(
-    a.power(q),
-    a.p().power(q),
-    a.q().power(q),
-    b.power(q),
-    b.p().power(q),
-    b.q().power(q),
-  )
   power_of_product(a.p(), b.q(), q)
-  power_of_product(b.p(), a.q(), q)
-  prove q % 2 == 1 or (a.p() > 0 and b.p() > 0)
   whole_roots_are_unique(a.p() * b.q(), b.p() * a.q(), q)
   equal_by_value(a, b)
 }
@@ -375,7 +342,6 @@ proof fn whole_roots_are_unique(a: Int, b: Int, count: Int) {
 
   powers_rise(max(a, -a), max(b, -b), count)
   powers_rise(max(b, -b), max(a, -a), count)
-  powers_rise(0, max(a, -a), count)
   powers_keep_sign(max(a, -a), count)
   powers_keep_sign(max(b, -b), count)
 }

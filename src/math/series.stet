@@ -47,12 +47,8 @@ pub proof fn equal_by_terms(a: Series, b: Series) {
 
   prove a.at(a.start().point()) == b.at(a.start().point())
   prove a.at(b.start().point()) == b.at(b.start().point())
-  prove a.start() == b.start()
 
-  if a.lead is some(x) and b.lead is some(y) {
-    prove every e: Ratio { x.rest.at(e) == y.rest.at(e) } by { prove a.at(e) == b.at(e) }
-    equal_by_terms(x.rest, y.rest)
-  }
+  if a.lead is some(x) and b.lead is some(y) { equal_by_terms(x.rest, y.rest) }
 }
 
 proof fn read_at(a: Series, e: Ratio) {

@@ -8,7 +8,6 @@ pub proof fn equal_where_they_would_differ(left: Series, right: Series) {
   claim if left.at(e) == right.at(e) { left == right }
 
   if left.at(e) == right.at(e) {
-    prove left.minus(right).at(e) == Ratio.zero()
     prove every k: Ratio { left.at(k) == right.at(k) } by {
       prove left.minus(right).at(k) == Ratio.zero()
       in_common_units([left.at(k), right.at(k)])
@@ -36,8 +35,6 @@ pub proof fn gauges_add(gauge: Gauge, a: Series, b: Series) {
   claim if gauge.measures(a) and gauge.measures(b) {
     gauge.measures(a.plus(b)) and gauge.count(a.plus(b)) == gauge.count(a) + gauge.count(b)
   }
-
-  ratio.counts_add(gauge.unit, a.at(gauge.exponent), b.at(gauge.exponent))
 }
 
 pub proof fn gauges_negate(gauge: Gauge, a: Series) {
@@ -45,8 +42,6 @@ pub proof fn gauges_negate(gauge: Gauge, a: Series) {
   claim if gauge.measures(a) {
     gauge.measures(a.neg()) and gauge.count(a.neg()) == -gauge.count(a)
   }
-
-  ratio.counts_negate(gauge.unit, a.at(gauge.exponent))
 }
 
 pub spec fn gauge_for(left: Series, right: Series, parts: [Series]) -> Gauge {
@@ -79,7 +74,6 @@ pub proof fn plus_commutes(a: Series, b: Series) {
   claim if b == Series.zero() { a.plus(b) == a }
 
   regroup(a.plus(b), b.plus(a), [a, b])
-  regroup(a.plus(b), a, [a, b])
 }
 
 pub proof fn plus_associates(a: Series, b: Series, c: Series) {
@@ -98,18 +92,12 @@ pub proof fn start_of_sum(a: Series, b: Series) {
   about a.plus(b).start()
   claim a.start().nearer(b.start()).at_most(a.plus(b).start())
   claim if a.start() != b.start() { a.plus(b).start() == a.start().nearer(b.start()) }
-
-  prove a.plus(b).leading() == a.at(a.plus(b).start().point()).plus(b.at(a.plus(b).start().point()))
-  prove a.plus(b).at(a.start().point()) == a.leading().plus(b.at(a.start().point()))
-  prove a.plus(b).at(b.start().point()) == a.at(b.start().point()).plus(b.leading())
 }
 
 pub proof fn start_of_negation(a: Series) {
   about a.neg()
   claim a.neg().start() == a.start() and a.neg().neg() == a
 
-  prove a.neg().leading() == a.at(a.neg().start().point()).neg()
-  prove a.neg().at(a.start().point()) == a.leading().neg()
   regroup(a.neg().neg(), a, [a])
 }
 
@@ -118,7 +106,6 @@ pub proof fn zero_difference(a: Series, b: Series) {
   claim (a.minus(b) == Series.zero()) == (a == b)
 
   equal_where_they_would_differ(a, b)
-  regroup(a.minus(a), Series.zero(), [a])
   regroup(a, b, [a, b])
 }
 
@@ -154,10 +141,6 @@ proof fn splits_at_its_lead(a: Series) {
   claim if a.lead is some(lead) {
     a == Series.term(lead.coefficient, lead.exponent).plus(lead.rest)
   }
-
-  if a.lead is some(lead) {
-    equal_where_they_would_differ(a, Series.term(lead.coefficient, lead.exponent).plus(lead.rest))
-  }
 }
 
 proof fn scaling_distributes(a: Series, b: Series, c: Ratio, k: Ratio) {
@@ -177,7 +160,6 @@ pub proof fn times_distributes(a: Series, b: Series, c: Series) {
   if a.lead is some(Lead { coefficient, exponent, rest }) {
     times_distributes(rest, b, c)
     scaling_distributes(b, c, coefficient, exponent)
-    prove a.times(b.plus(c)) == b.plus(c).scaled(coefficient, exponent).plus(rest.times(b.plus(c)))
     prove a.times(b) == b.scaled(coefficient, exponent).plus(rest.times(b))
     prove a.times(c) == c.scaled(coefficient, exponent).plus(rest.times(c))
     regroup(a.times(b.plus(c)), a.times(b).plus(a.times(c)), [
@@ -191,14 +173,6 @@ pub proof fn times_distributes(a: Series, b: Series, c: Series) {
 
 proof fn scaled_term(c: Ratio, k: Ratio, d: Ratio, l: Ratio) {
   claim Series.term(d, l).scaled(c, k) == Series.term(c.times(d), k.plus(l))
-
-  prove every e: Ratio {
-    Series.term(d, l).scaled(c, k).at(e) == Series.term(c.times(d), k.plus(l)).at(e)
-  } by {
-    in_common_units([e, k, l])
-  }
-
-  equal_by_terms(Series.term(d, l).scaled(c, k), Series.term(c.times(d), k.plus(l)))
 }
 
 proof fn times_term(a: Series, c: Ratio, k: Ratio) {
@@ -215,7 +189,6 @@ pub proof fn product_of_terms(c: Ratio, k: Ratio, d: Ratio, l: Ratio) {
   claim Series.term(c, k).times(Series.term(d, l)) == Series.term(c.times(d), k.plus(l))
 
   times_term(Series.term(c, k), d, l)
-  scaled_term(d, l, c, k)
 }
 
 proof fn times_zero(a: Series) {
@@ -285,7 +258,6 @@ pub proof fn times_swaps(a: Series, b: Series, c: Series) {
   claim a.times(b.times(c)) == b.times(a.times(c))
 
   times_associates(a, b, c)
-  times_associates(b, a, c)
 }
 
 pub proof fn terms_add(c: Ratio, d: Ratio, e: Ratio) {
@@ -314,7 +286,6 @@ pub proof fn smaller_terms_leave_the_first(a: Series, smaller: Series) {
 pub proof fn times_neg(a: Series, b: Series) {
   claim a.times(b.neg()) == a.times(b).neg()
 
-  regroup(b.plus(b.neg()), Series.zero(), [b])
   times_distributes(a, b, b.neg())
   regroup(a.times(b.neg()), a.times(b).neg(), [a.times(b), a.times(b.neg())])
 }
@@ -334,7 +305,6 @@ proof fn start_of_scaled(a: Series, c: Ratio, k: Ratio) {
   (before, after) = (a.start().point(), a.scaled(c, k).start().point())
   in_common_units([before, after, k])
   prove a.scaled(c, k).at(before.plus(k)) == c.times(a.leading())
-  prove a.scaled(c, k).leading() == c.times(a.at(after.minus(k)))
 }
 
 pub proof fn start_of_product(a: Series, b: Series) {
@@ -348,7 +318,6 @@ pub proof fn start_of_product(a: Series, b: Series) {
     prove b.scaled(coefficient, exponent).start().below(rest.times(b).start())
     prove a.times(b) == b.scaled(coefficient, exponent).plus(rest.times(b))
     prove a.times(b).leading() == b.scaled(coefficient, exponent).leading()
-    prove a.leading() == coefficient
   }
 }
 
@@ -368,10 +337,6 @@ pub proof fn agreement_chains(a: Series, b: Series, c: Series, bound: Bound) {
 
   prove every e: Ratio {
     if bound.covers(e) { a.at(e) == b.at(e) }
-  }
-
-  prove every e: Ratio {
-    if bound.covers(e) { b.at(e) == c.at(e) }
   }
 }
 
@@ -399,9 +364,6 @@ pub proof fn agreeing_starts(a: Series, b: Series, bound: Bound) {
   require a.agrees_with(b, bound)
   claim a.start().nearer(bound) == b.start().nearer(bound)
   claim if a.start().below(bound) { a.leading() == b.leading() }
-
-  prove if bound.covers(a.start().point()) { a.leading() == b.at(a.start().point()) }
-  prove if bound.covers(b.start().point()) { b.leading() == a.at(b.start().point()) }
 }
 
 pub proof fn order_is_total(a: Series, b: Series) {
@@ -411,7 +373,6 @@ pub proof fn order_is_total(a: Series, b: Series) {
   regroup(b.minus(a), difference.neg(), [a, b])
   zero_difference(a, b)
   prove b.minus(a).leading() == difference.leading().neg()
-  in_common_units([difference.leading()])
 }
 
 pub proof fn negatives_add(a: Series, b: Series) {

@@ -38,12 +38,7 @@ pub proof fn weighted_sum(a: Series, b: Series) {
   equal_where_they_would_differ(left, right)
 }
 
-pub proof fn start_of_weighted(a: Series) {
-  claim a.start().at_most(a.weighted().start())
-
-  prove a.weighted().leading()
-    == a.weighted().start().point().times(a.at(a.weighted().start().point()))
-}
+pub proof fn start_of_weighted(a: Series) { claim a.start().at_most(a.weighted().start()) }
 
 proof fn weighted_multiple(b: Series, c: Ratio, k: Ratio) {
   spec t = Series.term(c, k)
@@ -172,16 +167,12 @@ proof fn defect_of_power(x: Series, a: Ratio, y: Series, count: Int) {
 
   if count == 0 {
     weighted_term(Ratio.one(), Ratio.zero())
-    prove defect(x, Ratio.zero(), Series.one()) == Series.zero()
   } else {
     (m, lower) = (Ratio.whole(count - 1), y.power(count - 1))
     (d, whole) = (defect(x, a, y), y.power(count).times(defect(x, a, y)))
     defect_of_power(x, a, y, count - 1)
     ratio.one_more_multiple(a, count - 1)
     defect_of_product(x, m.times(a), lower, a, y)
-    prove y.power(count) == y.times(lower)
-    prove defect(x, n.times(a), y.power(count))
-      == Series.constant(m).times(lower.times(d)).plus(lower.times(d))
     times_distributes(y, Series.constant(m).times(lower.times(d)), lower.times(d))
     times_swaps(y, Series.constant(m), lower.times(d))
     times_associates(y, lower, d)
@@ -195,9 +186,7 @@ proof fn whole_powers_have_no_defect(x: Series, count: Int) {
   require count >= 0, x != Series.zero()
   claim defect(x, Ratio.whole(count), x.power(count)) == Series.zero()
 
-  prove defect(x, Ratio.one(), x) == Series.zero() by {
-    zero_difference(x.times(x.weighted()), x.times(x.weighted()))
-  }
+  prove defect(x, Ratio.one(), x) == Series.zero()
 
   defect_of_power(x, Ratio.one(), x, count)
   start_of_product(x, defect(x, Ratio.whole(count), x.power(count)))
@@ -235,12 +224,11 @@ proof fn first_of_defect(x: Series, v: Ratio, a: Ratio, y: Series, k: Ratio) {
   both = x.at(v).times(y.at(k))
   (left, right) = (x.times(y.weighted()), Series.constant(a).times(y.times(x.weighted())))
   start_of_weighted(x)
-  start_of_weighted(y)
   first_of_product(x, v, y.weighted(), k)
   first_of_product(y, k, x.weighted(), v)
   first_of_product(Series.constant(a), Ratio.zero(), y.times(x.weighted()), v.plus(k))
   prove defect(x, a, y) == left.minus(right)
-  prove left.at(v.plus(k)) == k.times(both) by { ratio.times_swaps(x.at(v), k, y.at(k)) }
+  prove left.at(v.plus(k)) == k.times(both)
   prove right.at(v.plus(k)) == a.times(v).times(both) by {
     ratio.times_swaps(y.at(k), v, x.at(v))
     ratio.times_associates(a, v, both)
@@ -255,12 +243,9 @@ proof fn start_of_defect(x: Series, a: Ratio, error: Series) {
   claim defect(x, a, error).start() == x.start().plus(error.start())
 
   (v, k) = (x.start().point(), error.start().point())
-  if error == Series.zero() {
-    prove error.weighted() == Series.zero() by { start_of_weighted(error) }
-  } else {
+  if error != Series.zero() {
     first_of_defect(x, v, a, error, k)
     prove k.minus(a.times(v)) != Ratio.zero() by { in_common_units([k, a.times(v)]) }
-    prove defect(x, a, error).at(v.plus(k)) != Ratio.zero()
   }
 }
 
@@ -382,7 +367,6 @@ pub proof fn defect_of_term(x0: Ratio, v: Ratio, u: Series, a: Ratio, c: Ratio, 
     product_of_terms(a, Ratio.zero(), v, Ratio.zero())
     product_of_terms(a.times(v), Ratio.zero(), c, e)
     ratio.times_difference(c, e, a.times(v))
-    prove steady == Series.term(c.times(a.times(v)), e)
     terms_subtract(c.times(e), c.times(a.times(v)), e)
   }
 
@@ -422,10 +406,8 @@ pub proof fn power_of_nearby_base(
   (change, reach) = (x.minus(nearby), end.shifted(v))
   defect_shows_first_error(y, x, a, p, q)
   defect_shows_first_error(y, nearby, a, p, q)
-  bound.shift_back(end, defect(x, a, y).start(), v)
   bound.shift_back(end, defect(nearby, a, y).start(), v)
   prove reach.at_most(defect(change, a, y).start()) by {
-    agreement(x, nearby, base_end)
     defect_starts_late(change, base_end, a, y)
     bound.shifts_add(base_end, s, v.neg())
     bound.shift_back(end, base_end.shifted(s), v)
@@ -433,19 +415,13 @@ pub proof fn power_of_nearby_base(
 
   adds_back(x, nearby)
   defect_in_sum(change, nearby, a, y)
-  start_of_sum(defect(change, a, y), defect(nearby, a, y))
 }
 
 proof fn defect_starts_late(x: Series, x_bound: Bound, a: Ratio, y: Series) {
   require x_bound.at_most(x.start()), y != Series.zero()
   claim x_bound.plus(y.start()).at_most(defect(x, a, y).start())
 
-  start_of_weighted(x)
-  if x_bound is :at(v) {
-    first_of_defect(x, v, a, y, y.start().point())
-  } else {
-    prove x.weighted() == Series.zero()
-  }
+  if x_bound is :at(v) { first_of_defect(x, v, a, y, y.start().point()) }
 }
 
 // Two series that start as the same power agree until one of them stops being that power.
@@ -472,12 +448,10 @@ pub proof fn powers_are_unique(
   prove end.shifted(v).at_most(defect(x, a, error).start()) by {
     adds_back(y, z)
     defect_of_sum(x, a, error, z)
-    start_of_sum(defect(x, a, error), defect(x, a, z))
   }
 
   start_of_defect(x, a, error)
   prove end.at_most(error.start()) by { in_common_units([end.point(), v, error.start().point()]) }
-  agreement(y, z, end)
 }
 
 // A power that comes out even starts as one, and has no error.
@@ -491,16 +465,13 @@ pub proof fn even_power(y: Series, x: Series, a: Ratio, p: Int, q: Int) {
 
   (m, n) = (max(p, 0), max(-p, 0))
   start_of_product(y.power(q), x.power(n))
-  prove Series.zero().power(q) == Series.zero()
   if x == Series.zero() {
-    prove x.power(m + n) == x and x.power(0) == Series.one()
     if y != Series.zero() { start_of_power(y, q) }
   } else {
     start_of_power(x, m)
     start_of_power(x, n)
     start_of_power(y, q)
     ratio.solve_for_exponent(y.start().point(), x.start().point(), a, p, q)
-    zero_difference(x.power(m), x.power(m))
   }
 }
 
@@ -528,10 +499,7 @@ pub proof fn changed_base_shows(
   defect_shows_first_error(y, x.plus(change), a, p, q)
   bound.shift_back(end, defect(x, a, y).start(), v)
   bound.shift_back(end, defect(x.plus(change), a, y).start(), v)
-  prove end.shifted(v).at_most(defect(change, a, y).start()) by {
-    defect_in_sum(x, change, a, y)
-    start_of_sum(defect(x, a, y), defect(change, a, y))
-  }
+  prove end.shifted(v).at_most(defect(change, a, y).start()) by { defect_in_sum(x, change, a, y) }
 
   prove defect(change, a, y).start() == :at(k.plus(s)) by {
     first_of_defect(change, k, a, y, s)
