@@ -93,6 +93,7 @@ internal proof fn magnitudes_are_exact(a: Number, x: Series) {
   starts_with_its_first_term(a)
 }
 
+// This is `pub` for proved.stet, which is outside this folder.
 pub proof fn less_chains(a: Number, b: Number, c: Number) {
   require a.compare(b) is :less, b.compare(c) is :less
 

@@ -1,4 +1,8 @@
 // What a number means, in the words that the claims on its arithmetic use.
+//
+// Each operation claims what it makes of its operands' known terms. From those claims,
+// exactness.stet proves that the result is right whatever the unknown terms are, and sharpness.stet
+// that it knows all it can. answers.stet does the first for comparisons and ordinary parts.
 
 part of number
 

@@ -48,21 +48,12 @@ pub fn Number.pow(self, exponent: Fraction) -> Number fails Problem {
     invariant power.chosen_terms == @chosen_terms and plan.has_reached(power, dy.total())
 
     spec (before, rest) = (power, dy.total())
-    prove weighted.exponent.value().minus(start.exponent.value()) != Ratio.zero() by {
-      plan.moves_on(before, weighted, rest)
-    }
-
-    term = weighted.scaled(Fraction(1).div(weighted.exponent.sub(start.exponent)))
+    proof plan.moves_on(before, weighted, rest)
+    weight = weighted.exponent.sub(start.exponent)
+    factor = Fraction(1).div(weight)
+    term = weighted.scaled(factor)
     spec found = term
-    prove found.coefficient.value().times(weighted.exponent.value().minus(start.exponent.value()))
-        == weighted.coefficient.value() by {
-      ratio.times_associates(
-        weighted.coefficient.value(),
-        Fraction(1).div(weighted.exponent.sub(start.exponent)).value(),
-        weighted.exponent.value().minus(start.exponent.value()),
-      )
-    }
-
+    proof ratio.times_associates(weighted.coefficient.value(), factor.value(), weight.value())
     dy.add(term, a_du)
     dy.add(weighted.neg(), u)
     power.append(term)

@@ -151,6 +151,7 @@ pub spec fn common_unit(ratios: [Ratio]) -> Unit {
   Unit { per_one: first.q() * common_unit(ratios[1..]).per_one }
 }
 
+// Lets the prover add, negate and compare these ratios as it does Ints.
 pub proof fn in_common_units(ratios: [Ratio]) {
   spec unit = common_unit(ratios)
   claim every a in ratios { unit.measures(a) }
