@@ -62,24 +62,61 @@ A call with no exact answer fails with a `Problem`:
 | `:sides_differ` | The limit of 1/x near 0 |
 
 ## What's proved
-For every call that returns (proved.stet, and the claims in src/):
-- ε is above zero and below every positive fraction, and 1/ε is above every fraction.
-- A comparison says equal exactly when both numbers are exact and have the same terms. If all the
-  known terms cancel and either number isn't exact, it says undecided. Of two exact numbers, it
-  never does.
-- An answer of less or greater, or an ordinary part, stays the same whatever terms are put in place
-  of the unknown ones.
-- The order is transitive and antisymmetric, and on fractions it's the usual one.
-- A number's terms are in order, not zero, before the point where knowledge ends, and no more than
-  its count. The step that adds a term to a result ends knowledge at any that it has no room for.
-- Fractions are added, subtracted, multiplied, divided and compared exactly.
+These hold for every call that returns. A *true value* of a number is its known terms, with any
+finite sum of terms in place of its `O`.
 
-Two of those rest on checks that run on every call: that a result's terms arrive in order, and that
-reducing a fraction leaves no remainder.
+**Arithmetic** (src/exactness.stet, src/sharpness.stet, and the claims on each operation)
+- Every term reported is exact, and none is missing before the point where knowledge ends, for every
+  true value of the operands. That covers `add`, `sub`, `neg`, `mul`, `div`, `pow`, `powi`, `sqrt`,
+  `keeping`, `abs`, `min` and `max`. A quotient or a power may have no end, so it's judged by
+  multiplying back: a quotient's terms times the divisor give the dividend, and the qth power of
+  x^(p/q) gives x^p, as far as those terms could show. An even root is the positive one.
+- A sum, difference, product, quotient or power ends its knowledge where its operands' unknown terms
+  could first reach it. If it runs out of room before that, it has all the terms that it may keep,
+  and its knowledge ends at the first that it drops.
+- A sum, product or quotient with room to spare knows as much as any right answer could. So does a
+  power of a number that has a known term.
+- Those results, and a negation, have the count of terms that an operand chose, or the larger of two.
+- A division is refused exactly when the divisor has no known term. A power of a number that has one
+  is refused only if that of its first coefficient is.
+- A number's terms are in order, not zero, before the point where knowledge ends, and no more than
+  its count.
+
+**Order and ordinary parts** (proved.stet and src/answers.stet)
+- ε is above zero and below every positive fraction, and 1/ε is above every fraction.
+- An answer of less, equal or greater is right for all true values, where the largest term in which
+  two values differ decides. So is a coefficient, an ordinary part, or a refusal as `:infinite`.
+- A comparison says equal exactly when both numbers are exact and have the same terms. It says
+  undecided exactly when all the known terms cancel and either number isn't exact.
+- The order is transitive and antisymmetric, and on fractions it's the usual one.
+
+**Bounds and limits** (src/sums.stet and src/limits.stet)
+- `just_above(f)` is exactly f + ε, and `just_below(f)` is f - ε. Those, or ±1/ε, are where a limit
+  evaluates its function, before they're cut to `max_terms`.
+- A limit that's read from the function's value is right for every true value of it.
+
+**Fractions** are added, subtracted, multiplied, divided and compared exactly, and a power that's
+given is exact.
+
+The definitions that results are judged against are in src/math/. They share no code with the
+package, and aren't compiled.
+
+## What's checked on every call
+A call would panic, and not answer wrongly, if a result's terms arrived out of order, if the queue of
+products were read when it's empty, or if reducing a fraction left a remainder. The proofs rest on
+those checks. A root of a fraction is found by an unproved search, and raised back before it's
+accepted.
 
 ## What's only tested
-- That the terms of a sum, product, quotient or power are the right ones, and that its knowledge
-  ends in the right place. Generated numbers, with some of their terms hidden, are compared with a
-  slow model that has them all (tests/model.tests). So are `min`, `max`, `abs` and the value of an
-  ordinary part.
-- Limits, strict bounds, printing, powers of fractions, and that fractions are in lowest terms.
+- That a call ends, and doesn't panic. Tests run the arithmetic on generated numbers, beside a slow
+  model (tests/model.tests), and test/large.stet tries long series and huge coefficients.
+- That a root of a fraction is found whenever there is one, and the reason given when a power is
+  refused.
+- That fractions are in lowest terms. Their `==` relies on that, and so does telling an even root
+  from an odd one, or one side's limit from the other's.
+- `limit` as a whole. That it passes `max_terms` on and makes both sides agree is proved only for
+  the functions that this package gives it. Nothing proves that a function's value ε away from a
+  point is its limit there, which is so for one that's made of this package's operations.
+- That the count is 16 if nobody chose, and which count `abs`, `min` and `max` return.
+- That `==` and `<=` on Numbers don't compile in a user's project (test/misuse.sh).
+- Printing, and `to_float`.
