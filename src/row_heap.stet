@@ -21,7 +21,7 @@ fn RowHeap.push(edit self, take row: Row) {
   claim is_permutation(@rows, old @rows + [row])
 
   @rows.push(row)
-  raise(edit @rows, @rows.size - 1)
+  raise_last(edit @rows)
 }
 
 fn RowHeap.pop(edit self) -> Row {
@@ -34,14 +34,13 @@ fn RowHeap.pop(edit self) -> Row {
   top
 }
 
-// Moves the one row that may be too low up to its place.
-fn raise(edit rows: List<Row>, from: Size) {
-  proved require from == rows.size - 1
-  proved require every at in 1..from { in_place(rows, parent_of(at), at) }
+// Moves the last row, which may be too low, up to its place.
+fn raise_last(edit rows: List<Row>) {
+  proved require every at in 1..rows.size - 1 { in_place(rows, parent_of(at), at) }
   claim every at in 1..rows.size { in_place(rows, parent_of(at), at) }
   claim is_permutation(rows, old rows)
 
-  var at = from
+  var at = rows.size - 1
   while at > 0 and leads(rows[at], rows[(at - 1) / 2]) {
     invariant every i in 1..rows.size { i == at or in_place(rows, parent_of(i), i) }
     invariant every i in 1..rows.size {
