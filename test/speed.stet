@@ -18,7 +18,31 @@ fn confirm_soon(job: Str, is_right: fn() -> Bool fails Problem) {
   if not passed { fail Failed { job, why: "its answer is wrong" } }
 }
 
+// Each of these needs only a few passes over the long number's digits.
+fn confirm_arithmetic(long: Number, short: Number) {
+  confirm_soon("adding {short}", () => long.add(short).sub(short).compare(long) is :equal)
+  confirm_soon("subtracting from {short}", () => short.sub(short.sub(long)).compare(long) is :equal)
+  confirm_soon("multiplying by {short}", () => long.mul(short).div(short).compare(long) is :equal)
+  confirm_soon("multiplying {short}", () => short.mul(long).compare(long.mul(short)) is :equal)
+  confirm_soon("dividing {short}", () => short.div(short.div(long)).compare(long) is :equal)
+}
+
+// The powers of these are long above the line, below it, and on both sides.
+fn confirm_long_fractions() {
+  for base in [Number(1_001), Number(1, 1_001), Number(-1_001, 1_000)] {
+    count = 400_001
+    confirm_soon("a power of {base}", () => base.powi(-count).sign() == base.sign())
+    long = base.powi(count)
+
+    // Some of them share a factor with the long number, and some don't.
+    for short in [Number(3), Number(-3, 17), Number(10, 7), Number(7, 10)] {
+      confirm_arithmetic(long, short)
+    }
+  }
+}
+
 fn main() {
+  confirm_long_fractions()
   confirm_soon("20 years of daily interest", () => {
     rate = Number(10_001, 10_000)
     var balance = Number(1)
