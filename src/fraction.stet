@@ -8,6 +8,9 @@ import ./problem { Problem }
 import ./whole { Whole }
 
 // A fraction is kept in lowest terms, so `==` compares values.
+//
+// The gcd of two long numbers takes quadratic time, so arithmetic doesn't reduce its whole result.
+// Its operands are in lowest terms, and it cancels only where that leaves room for a common factor.
 pub type Fraction { top: Whole, bottom: Whole }
   claim @bottom.value() > 0
 
@@ -151,7 +154,13 @@ pub fn Fraction.add(self, other: Fraction) -> Fraction {
     )
   }
 
-  reduced(@top.mul(other.bottom).add(other.top.mul(@bottom)), @bottom.mul(other.bottom))
+  if @is_whole() and other.is_whole() { return Fraction { ..self, top: @top.add(other.top) } }
+
+  // Only a factor that the denominators share can cancel.
+  common = @bottom.gcd(other.bottom)
+  (mine, theirs) = (@bottom.exact_quotient(common), other.bottom.exact_quotient(common))
+  sum = reduced(@top.mul(theirs).add(other.top.mul(mine)), common)
+  Fraction { top: sum.top, bottom: sum.bottom.mul(mine).mul(theirs) }
 }
 
 pub fn Fraction.sub(self, other: Fraction) -> Fraction {
@@ -168,7 +177,11 @@ pub fn Fraction.mul(self, other: Fraction) -> Fraction {
     result.has_value(@value().times(other.value()), @p() * other.p(), @q() * other.q())
   }
 
-  reduced(@top.mul(other.top), @bottom.mul(other.bottom))
+  if @is_whole() and other.is_whole() { return Fraction { ..self, top: @top.mul(other.top) } }
+
+  // Each numerator can only cancel with the other's denominator.
+  (left, right) = (reduced(@top, other.bottom), reduced(other.top, @bottom))
+  Fraction { top: left.top.mul(right.top), bottom: left.bottom.mul(right.bottom) }
 }
 
 pub fn Fraction.div(self, other: Fraction) -> Fraction fails Problem {
@@ -179,8 +192,18 @@ pub fn Fraction.div(self, other: Fraction) -> Fraction fails Problem {
     @has_value(result.value().times(other.value()), result.p() * other.p(), result.q() * other.q())
   }
 
-  if other.is_zero() { fail :division_by_zero }
-  reduced(@top.mul(other.bottom), @bottom.mul(other.top))
+  @mul(other.reciprocal())
+}
+
+fn Fraction.reciprocal(self) -> Fraction fails Problem {
+  claim fails == (@p() == 0)
+  claim if succeeds { result.is_ratio(@q(), @p()) }
+
+  match @sign() {
+    0 => fail :division_by_zero
+    1 => Fraction { top: @bottom, bottom: @top }
+    else => Fraction { top: @bottom.neg(), bottom: @top.neg() }
+  }
 }
 
 pub Fraction is Shown {

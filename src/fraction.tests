@@ -37,6 +37,39 @@ test "equal values are ==, however they were reached" (first: Parts, second: Par
   if not b.is_zero() { expect a.mul(b).div(b) == a }
 }
 
+fn Fraction.is_in_lowest_terms(self) -> Bool {
+  @numerator().magnitude.gcd(@denominator().magnitude).to_u64() == 1
+}
+
+// Products of a few primes often share factors, whether or not they fit in an Int.
+type Multiplicity = Int where -30 <= it <= 30
+type Cofactor = Int where -7 <= it <= 7
+data Smooth { cofactor: Cofactor, twos: Multiplicity, threes: Multiplicity, fives: Multiplicity }
+
+fn Smooth.fraction(self) -> Fraction {
+  Fraction(@cofactor)
+    .mul(Fraction(2).pow(Fraction(@twos)))
+    .mul(Fraction(3).pow(Fraction(@threes)))
+    .mul(Fraction(5).pow(Fraction(@fives)))
+}
+
+fn expect_lowest_terms(a: Fraction, b: Fraction) {
+  var results: List<Fraction> = [a, a.add(b), a.sub(b), a.add(b).sub(b), a.mul(b)]
+  if not b.is_zero() { results.extend([a.div(b), b.pow(Fraction(-3))]) }
+  for found in results { expect found.is_in_lowest_terms() }
+}
+
+test "every result of two small fractions is in lowest terms" {
+  a = Fraction(each(-6..=6), each(1..=12))
+  for top in -6..=6 {
+    for bottom in 1..=12 { expect_lowest_terms(a, Fraction(top, bottom)) }
+  }
+}
+
+test "results are in lowest terms when their operands share factors" (a: Smooth, b: Smooth) {
+  expect_lowest_terms(a.fraction(), b.fraction())
+}
+
 test "a power is given if it's a fraction" {
   expect Fraction(-2, 3).pow(Fraction(3)) == Fraction(-8, 27)
   expect Fraction(-8, 27).pow(Fraction(-2, 3)) == Fraction(9, 4)

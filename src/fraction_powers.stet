@@ -22,18 +22,16 @@ pub fn Fraction.pow(self, exponent: Fraction) -> Fraction fails Problem {
   top = exact_root(@numerator(), degree) else fail :irrational
   bottom = exact_root(@denominator(), degree) else fail :irrational
 
+  // The parts have no common factor, so neither do their powers.
   count = exponent.numerator().abs()
-  upper = Fraction.from_integer(whole_power(top, count))
-  lower = Fraction.from_integer(whole_power(bottom, count))
-  power = if exponent.sign() < 0 { lower.div(upper) } else { upper.div(lower) }
-  proof {
-    (t, b, n) = (top.value(), bottom.value(), count.value())
-    ratio.powers_keep_sign(t, n)
-    ratio.powers_keep_sign(b, n)
-    prove upper.p() == t.power(n) and upper.q() == 1 and lower.p() == b.power(n) and lower.q() == 1
-    power_from_roots(self, power, t, b, exponent.p(), exponent.q())
+  proof ratio.powers_keep_sign(bottom.value(), count.value())
+  raised = Fraction {
+    top: Whole.from_integer(whole_power(top, count)),
+    bottom: Whole.from_integer(whole_power(bottom, count)),
   }
 
+  power = if exponent.sign() < 0 { raised.reciprocal() } else { raised }
+  proof power_from_roots(self, power, top.value(), bottom.value(), exponent.p(), exponent.q())
   power
 }
 

@@ -79,7 +79,9 @@ pub fn Number.div(self, divisor: Number) -> Number fails Problem {
     )
 
     spec (before, given, rest) = (quotient, term, remainder.total())
-    remainder.add(term.mul(inverse).neg(), divisor.known[1..])
+
+    // A divisor of one term has no use for this product, which is slow if its coefficient is long.
+    if divisor.known.size > 1 { remainder.add(term.mul(inverse).neg(), divisor.known[1..]) }
     quotient.append(term)
     proof division_step(self, divisor, inverse, limit, before, quotient, given, rest)
   }
