@@ -49,4 +49,9 @@ fn main() {
     for _ in 0..7_300 { balance = balance.mul(rate) }
     balance.compare(rate.powi(7_300)) is :equal
   })
+
+  confirm_soon("the hourly rate behind 10 years of growth", () => {
+    rate = Number(100_001, 100_000)
+    rate.powi(87_600).pow(Fraction(1, 87_600)).compare(rate) is :equal
+  })
 }
