@@ -41,8 +41,31 @@ fn confirm_long_fractions() {
   }
 }
 
+fn confirm_root(root: Number, degree: Int) {
+  perfect = root.powi(degree)
+  exponent = Fraction(1, degree)
+  confirm_soon("a root of degree {degree}", () => perfect.pow(exponent).compare(root) is :equal)
+  confirm_soon("refusing a root of degree {degree}", () => {
+    _ = perfect.sub(Number(1)).pow(exponent) catch :irrational { return true }
+    false
+  })
+}
+
+// Each power has about half a million bits, however they're split between its root and its degree.
+fn confirm_roots() {
+  for degree in [2, 3, 30, 300, 3_000, 10_000, 30_000, 100_000, 500_000] {
+    low = Number(2).powi(500_000 / degree)
+
+    // These are at the bottom, middle and top of the numbers that have as many bits.
+    confirm_root(low.add(Number(1)), degree)
+    confirm_root(low.mul(Number(3, 2)), degree)
+    confirm_root(low.add(low).sub(Number(1)), degree)
+  }
+}
+
 fn main() {
   confirm_long_fractions()
+  confirm_roots()
   confirm_soon("20 years of daily interest", () => {
     rate = Number(10_001, 10_000)
     var balance = Number(1)
