@@ -91,6 +91,15 @@ test "an enormous exponent is answered at once" {
   expect Fraction(2).pow(Fraction(1).div(enormous)) fails :irrational
 }
 
+test "the search finds the floor of every small root" {
+  degree = each(1..=13)
+  var root = 0
+  for number in 0..5_000 {
+    if (root + 1).pow(degree) == number { root += 1 }
+    expect floor_root(Integer.from_int(number), degree).to_int() == root
+  }
+}
+
 type Base = Int where it >= 2
 type Degree = Int where 2 <= it <= 40
 

@@ -136,7 +136,15 @@ fn floor_root(number: Integer, degree: Int) -> Integer {
   proved require number.value() >= 0 and degree > 0
   claim result.value() >= 0
 
-  var guess = Integer.from_int(1).shl(number.magnitude.bit_length().ceil_div(degree))
+  root_bits = number.magnitude.bit_length().ceil_div(degree)
+  if root_bits <= 1 { return Integer.from_int(root_bits) }
+
+  // A step takes at most 1/degree of the guess off it, so the first guess has to be about that
+  // close. It comes from the root's leading bits, which are the root of the number's leading bits.
+  low_bits = max(1, (root_bits - degree.bit_width()) / 2)
+
+  // allow(may-not-terminate): each call has a shorter root to find, and there are about 60 at most.
+  var guess = floor_root(number.shr(low_bits * degree), degree).add_int(1).shl(low_bits)
   loop {
     cofactor = floor_quotient(number, guess.pow(degree - 1))
     next = floor_quotient(guess.mul_int(degree - 1).add(cofactor), Integer.from_int(degree))
