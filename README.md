@@ -78,7 +78,8 @@ finite sum of terms in place of its `O`.
   power of a number that has a known term.
 - Those results, and a negation, have the count of terms that an operand chose, or the larger of two.
 - A division is refused exactly when the divisor has no known term. A power of a number that has one
-  is refused only if that of its first coefficient is.
+  is refused only if that of its first coefficient is, which for a whole exponent takes one beyond
+  ±2^56.
 - A number's terms are in order, not zero, before the point where knowledge ends, and no more than
   its count.
 
@@ -93,7 +94,8 @@ finite sum of terms in place of its `O`.
 **Bounds and limits** (src/sums.stet and src/limits.stet)
 - `just_above(f)` is exactly f + ε, and `just_below(f)` is f - ε. Those, or ±1/ε, are where a limit
   evaluates its function, before they're cut to `max_terms`.
-- A limit that's read from the function's value is right for every true value of it.
+- A limit that's read from the function's value is right for every true value of it. It's refused
+  only if that value has no known term, and may be more than infinitesimal.
 
 **Fractions** are added, subtracted, multiplied, divided and compared exactly, and a power that's
 given is exact.

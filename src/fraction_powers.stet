@@ -15,6 +15,8 @@ pub fn Fraction.pow(self, exponent: Fraction) -> Fraction fails Problem {
     problem is :too_large or (@p() == 0 and exponent.p() < 0)
   }
 
+  claim if fails problem and problem is :too_large { exponent.p().abs() > 1 << 56 }
+
   degree = exponent.denominator()
   if @sign() < 0 and not degree.magnitude.is_odd() { fail :not_real }
 
@@ -93,6 +95,8 @@ fn whole_power(base: Integer, count: Integer) -> Integer fails Problem {
     ratio.powers_keep_sign(base.value(), count.value())
     ratio.powers_keep_sign(-base.value(), count.value())
   }
+
+  claim if fails problem { problem is :too_large and count.value() > 1 << 56 }
 
   if count.is_zero() { return Integer.from_int(1) }
 

@@ -89,6 +89,9 @@ internal proof fn limits_are_read_rightly(value: Number, truth: Series) {
   require value.describes(truth)
 
   claim if limit_of(value) returns found { tends_to(truth, found) }
+  claim if limit_of(value) fails problem {
+    problem is :undecided and value.terms().is_empty() and not value.end().covers(Ratio.zero())
+  }
 
   number.ordinary_parts_are_right(value, truth)
   number.signs_are_right(value, truth)

@@ -87,12 +87,16 @@ internal spec fn Number.is_power_of(self, base: Number, exponent: Fraction) -> B
 
 pub fn Number.powi(self, exponent: Int) -> Number fails Problem {
   claim if succeeds { result.is_power_of(self, Fraction(exponent)) }
+  claim if succeeds { result.chosen_terms == @chosen_terms }
+  claim if fails problem { @pow(Fraction(exponent)) fails problem }
 
   @pow(Fraction(exponent))
 }
 
 pub fn Number.sqrt(self) -> Number fails Problem {
   claim if succeeds { result.is_power_of(self, Fraction(1, 2)) }
+  claim if succeeds { result.chosen_terms == @chosen_terms }
+  claim if fails problem { @pow(Fraction(1, 2)) fails problem }
 
   @pow(Fraction(1, 2))
 }
