@@ -1,11 +1,18 @@
 # Notes
 
 ## Open questions about the spec
+- **Should a limit inside a limit work, or be refused?** There's only one ε, so both arguments move
+  together, and the answer can be wrong with no warning. The second derivative of x², as a limit of
+  limits, comes out as 0 and not 2. The same goes for a function with ε in a constant. README.md
+  tells users not to. A right answer needs a second, smaller infinitesimal, and a refusal needs every
+  number to record where its ε came from.
 - **Who chooses the number of terms?** A number carries the choice, and passes it on to whatever is
   computed from it. If two choices meet, the larger wins. If nobody chose, it's 16.
 - **What may a coefficient be?** Every term has to be exact, so coefficients and exponents are
   fractions of any size. A result that needs another coefficient, such as the square root of 2, is
-  refused.
+  refused. So is a limit that needs one on the way, even that of √(2x) at infinity.
+- **Should there be a cap on a power's size?** The spec gives none, so only an exponent beyond ±2^56
+  is refused. `Number(2).powi(1_000_000_000_000)` runs until it's stopped or memory runs out.
 - **Does "arithmetic" include sin, exp and ln?** It's taken to mean sums, products, quotients and
   fractional powers, so they aren't here.
 
@@ -14,7 +21,8 @@
 2. Every term that I'm shown is exact, and none is missing before the point where knowledge ends.
 3. If cancellation has consumed all the known terms, a comparison says undecided. It says equal only
    of numbers that are fully known and the same.
-4. An order, an ordinary part or a limit that I'm given is right, whatever the unknown terms are.
+4. An order, an ordinary part or a limit that I'm given is right, whatever the unknown terms are. For
+   a limit, my function's constants have to be ordinary numbers (see the first question).
 5. Arithmetic keeps as many leading terms as I chose, and never drops one without recording it.
 6. What has no exact answer, such as a division by zero, is refused and never guessed.
 

@@ -45,9 +45,11 @@ There's more in demo/main.stet. To build and run it:
   count, or the larger of two. Choose before you calculate, since a dropped term doesn't come back.
 - **`==` on Numbers doesn't compile,** because it couldn't say undecided. Use `compare`.
 - **Keep ε out of the constants of a function that you give to `limit`.** It moves the argument by
-  that same ε.
+  that same ε, so the answer can be wrong, with no warning. **That rules out a limit inside a
+  limit,** if the inner function uses the outer argument, as it would for a second derivative.
 - **Exact coefficients can be huge,** as in `Number(2).powi(n)`, so limit an exponent that comes from
-  outside.
+  outside. Time and memory run out long before `:too_large`.
+- **`Number(1, 0)` and `Fraction(1, 0)` panic.** If a denominator could be zero, use `div`.
 
 A call with no exact answer fails with a `Problem`:
 
@@ -112,13 +114,15 @@ accepted.
 ## What's only tested
 - That a call ends, and doesn't panic. Tests run the arithmetic on generated numbers, beside a slow
   model (tests/model.tests), and test/large.stet tries long series and huge coefficients.
+  test/speed.stet limits the time that long fractions and roots of high degree take.
 - That a root of a fraction is found whenever there is one, and the reason given when a power is
   refused.
 - That fractions are in lowest terms. Their `==` relies on that, and so does telling an even root
   from an odd one, or one side's limit from the other's.
 - `limit` as a whole. That it passes `max_terms` on and makes both sides agree is proved only for
   the functions that this package gives it. Nothing proves that a function's value ε away from a
-  point is its limit there, which is so for one that's made of this package's operations.
+  point is its limit there. That's so for one that's made of ordinary constants and the calls listed
+  under Calculate, but not for one that takes its argument apart, as `ordinary_part` does.
 - That the count is 16 if nobody chose, and which count `abs`, `min` and `max` return.
 - That `==` and `<=` on Numbers don't compile in a user's project (test/misuse.sh).
 - Printing, and `to_float`.
