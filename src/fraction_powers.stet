@@ -10,7 +10,7 @@ pub fn Fraction.pow(self, exponent: Fraction) -> Fraction fails Problem {
   }
 
   // That leaves only an even root's sign open.
-  claim if succeeds and exponent.q() % 2 == 0 { @p() >= 0 and result.p() >= 0 }
+  claim if succeeds and exponent.q() % 2 != 1 { @p() >= 0 and result.p() >= 0 }
   claim if exponent.q() == 1 and fails problem {
     problem is :too_large or (@p() == 0 and exponent.p() < 0)
   }
