@@ -82,6 +82,7 @@ fn leads(a: Row, b: Row) -> Bool {
 proof fn top_leads(heap: RowHeap) {
   claim every row in heap.rows { not row.next().below(heap.rows[0].next()) }
 
+  // Each row follows its parent, and so on up to the top.
   prove every at in 0..heap.rows.size { in_place(heap.rows, 0, at) } by { top_leads_one(heap, at) }
 }
 

@@ -125,8 +125,6 @@ proof fn change_goes_unseen(answer: Series, before: Series, change: Series, end:
   require answer.agrees_with(before.plus(change), end)
     or before.plus(change).agrees_with(answer, end)
   claim end.at_most(change.start())
-
-  series.agreement_chains(before.plus(change), answer, before, end)
 }
 
 proof fn changed_factor_goes_unseen(

@@ -62,7 +62,6 @@ pub fn Number.add(self, other: Number) -> Number {
   rest = if left < @known.size { @known[left..] } else { other.known[right..] }
   proof { split_at(@known, left) }
 
-  prove in_order(rest)
   for at, term in rest {
     invariant sum.inherits_count(self, other) and sum.known.size <= left + right + at
     invariant sum.is_building(exact, limit, sum_of(rest[at..]))

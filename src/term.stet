@@ -119,6 +119,8 @@ internal proof fn negate_each(terms: [Term], negated: [Term]) {
   if not terms.is_empty() { negate_each(terms[1..], negated[1..]) }
   if not terms.is_empty() {
     prove sum_of(terms) == terms[0].value().plus(sum_of(terms[1..]))
+
+    // The negated terms split in the same way.
     prove sum_of(negated) == negated[0].value().plus(sum_of(negated[1..]))
     regroup(sum_of(negated), sum_of(terms).neg(), [terms[0].value(), sum_of(terms[1..])])
   }

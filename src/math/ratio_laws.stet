@@ -267,18 +267,9 @@ pub proof fn clears_denominator(a: Ratio, p: Int, q: Int) {
   wholes_add(p, max(-p, 0))
 }
 
-proof fn zero_powers(a: Ratio, count: Int) {
-  decreases max(count, 0)
-  claim (a.power(count) == Ratio.zero()) == (a == Ratio.zero() and count > 0)
-
-  if count > 0 { zero_powers(a, count - 1) }
-}
-
 pub proof fn power_is_not_zero(power: Ratio, base: Ratio, p: Int, q: Int) {
   require power.is_power_of(base, p, q), q > 0, base != Ratio.zero()
   claim power != Ratio.zero()
-
-  zero_powers(base, max(p, 0))
 }
 
 proof fn factor_cancels(a: Ratio, b: Ratio, factor: Ratio) {
@@ -311,8 +302,6 @@ pub proof fn positive_factor_keeps_order(a: Ratio, b: Ratio, factor: Ratio) {
   claim factor.times(a).below(factor.times(b)) == a.below(b)
 
   operations_by_parts(Ratio.zero(), 0, 1, factor, factor.p(), factor.q())
-  on_parts(factor, a)
-  on_parts(factor, b)
   operations_by_parts(
     factor.times(a),
     factor.p() * a.p(),
@@ -328,7 +317,6 @@ pub proof fn roots_are_unique(a: Ratio, b: Ratio, base: Ratio, p: Int, q: Int) {
   require q % 2 == 1 or (Ratio.zero().below(a) and Ratio.zero().below(b))
   claim a == b
 
-  zero_powers(base, max(-p, 0))
   factor_cancels(a.power(q), b.power(q), base.power(max(-p, 0)))
   power_by_parts(a, a.p(), a.q(), q)
   power_by_parts(b, b.p(), b.q(), q)

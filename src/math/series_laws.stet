@@ -161,6 +161,8 @@ pub proof fn times_distributes(a: Series, b: Series, c: Series) {
     times_distributes(rest, b, c)
     scaling_distributes(b, c, coefficient, exponent)
     prove a.times(b) == b.scaled(coefficient, exponent).plus(rest.times(b))
+
+    // The other product splits in the same way.
     prove a.times(c) == c.scaled(coefficient, exponent).plus(rest.times(c))
     regroup(a.times(b.plus(c)), a.times(b).plus(a.times(c)), [
       b.scaled(coefficient, exponent),

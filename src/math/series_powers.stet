@@ -279,7 +279,6 @@ pub proof fn defect_shows_first_error(y: Series, x: Series, a: Ratio, p: Int, q:
     defect_of_sum(x, Ratio.whole(m), left.minus(right), right)
   }
 
-  prove left.minus(right).at(top) == Ratio.zero()
   start_of_defect(x, Ratio.whole(m), left.minus(right))
   bound.moves_across(left.minus(right).start(), defect(x, a, y).start(), s, v, top)
 }
