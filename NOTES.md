@@ -6,15 +6,6 @@
   limits, comes out as 0 and not 2. The same goes for a function with ε in a constant. README.md
   tells users not to. A right answer needs a second, smaller infinitesimal, and a refusal needs every
   number to record where its ε came from.
-- **Who chooses the number of terms?** A number carries the choice, and passes it on to whatever is
-  computed from it. If two choices meet, the larger wins. If nobody chose, it's 16.
-- **What may a coefficient be?** Every term has to be exact, so coefficients and exponents are
-  fractions of any size. A result that needs another coefficient, such as the square root of 2, is
-  refused. So is a limit that needs one on the way, even that of √(2x) at infinity.
-- **Should there be a cap on a power's size?** The spec gives none, so only an exponent beyond ±2^56
-  is refused. `Number(2).powi(1_000_000_000_000)` runs until it's stopped or memory runs out.
-- **Does "arithmetic" include sin, exp and ln?** It's taken to mean sums, products, quotients and
-  fractional powers, so they aren't here.
 
 ## Rules that must always hold
 1. The infinitesimal is above zero, and below every positive fraction.
@@ -27,6 +18,14 @@
 6. What has no exact answer, such as a division by zero, is refused and never guessed.
 
 ## Other rules
+- A number carries its count of terms, and passes it on to whatever is computed from it. If two
+  choices meet, the larger wins. If nobody chose, it's 16.
+- Coefficients and exponents are fractions of any size. A result that needs another coefficient, such
+  as the square root of 2, is refused. So is a limit that needs one on the way, even that of √(2x) at
+  infinity.
+- A power's size has no cap, except that an exponent beyond ±2^56 is refused.
+  `Number(2).powi(1_000_000_000_000)` runs until it's stopped or memory runs out.
+- Arithmetic means sums, products, quotients and fractional powers. There's no sin, exp or ln.
 - Anything to the power 0 is exactly 1, even 0 or a number with no known terms.
 - An even root is the positive one, and an odd root of a negative number is negative.
 - An exact 0 times any number is an exact 0.
