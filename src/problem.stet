@@ -7,6 +7,7 @@ pub type Problem =
   | irrational    // A coefficient wouldn't be a fraction, as in the square root of 2.
   | too_large     // A coefficient would have more than 2^56 bits.
   | sides_differ  // The limit from above isn't the limit from below.
+  | not_ordinary  // A limit's function has a constant that's inexact, or has a power of ε in it.
 
 pub Problem is Shown {
   fn text(self) -> LogLine {
@@ -18,6 +19,7 @@ pub Problem is Shown {
       :irrational => "the root isn't a fraction, so it can't be exact"
       :too_large => "the power is too large for any memory"
       :sides_differ => "the limits from above and from below differ"
+      :not_ordinary => "a limit's constants have to be ordinary numbers"
     }
   }
 }
