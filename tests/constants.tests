@@ -1,16 +1,12 @@
 // A limit's constants have to be ordinary numbers.
 
-import infinitesimal { Approach, Fraction, Limit, Number, Problem, limit }
+import infinitesimal { Approach, Fraction, Number, Problem, limit }
+import ./formulas { as_number }
 import ./helpers { unknown }
 
 const epsilon: Number = Number.epsilon()
 const above_zero: Approach = :above(Fraction(0))
 const near_zero: Approach = :near(Fraction(0))
-
-fn as_number(found: Limit) -> Number fails Problem {
-  :finite(value) = found else fail :infinite
-  Number.from_fraction(value)
-}
 
 // The slope of x².
 fn slope(x: Number) -> Number fails Problem {
