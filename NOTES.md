@@ -1,21 +1,24 @@
 # Notes
 
 ## Open questions about the spec
-- **Should a limit inside a limit work, or be refused?** There's only one ε, so both arguments move
-  together, and the answer can be wrong with no warning. The second derivative of x², as a limit of
-  limits, comes out as 0 and not 2. The same goes for a function with ε in a constant. README.md
-  tells users not to. A right answer needs a second, smaller infinitesimal, and a refusal needs every
-  number to record where its ε came from.
+- **Does a number that a limit's function saved for a later call have to follow rule 7?** `limit`
+  keeps no state, so it can't tell such a number from one that belongs to an enclosing limit. It
+  refuses a function that returns its cached results, and a constant that came from mixing in a limit
+  that has ended. README.md says not to save them.
+- **May nested limits take twice as long at each level?** It's taken that they may. For the same
+  reason, each one runs its function twice, so d levels run the innermost 2^d times as often.
 
 ## Rules that must always hold
 1. The infinitesimal is above zero, and below every positive fraction.
 2. Every term that I'm shown is exact, and none is missing before the point where knowledge ends.
 3. If cancellation has consumed all the known terms, a comparison says undecided. It says equal only
    of numbers that are fully known and the same.
-4. An order, an ordinary part or a limit that I'm given is right, whatever the unknown terms are. For
-   a limit, my function's constants have to be ordinary numbers (see the first question).
+4. An order, an ordinary part or a limit that I'm given is right, whatever the unknown terms are. If
+   my function only calculates, with the package's own operations and limits, its limit is right
+   whatever its constants are.
 5. Arithmetic keeps as many leading terms as I chose, and never drops one without recording it.
 6. What has no exact answer, such as a division by zero, is refused and never guessed.
+7. A limit whose constants are all ordinary is never refused as `:not_ordinary`.
 
 ## Other rules
 - A number carries its count of terms, and passes it on to whatever is computed from it. If two
@@ -32,3 +35,8 @@
 - Unknown terms never cancel, so a number that isn't exact is undecided against itself.
 - `min` and `max` never fail. They return one operand as it is, with its own count of terms, and if
   the order is undecided, it's the one that knows less.
+- A limit is refused as `:not_ordinary` if either side's value is, even if the other is undecided or
+  differs. A failure of the function's own comes first, on either side, unless it's on the side below
+  and the side above is undecided with ordinary constants. Then the limit is undecided.
+- An inner limit's answer is a fraction like any other. So the limit around it is answered even if
+  the inner argument met an ordinary number that came from the outer one, such as x/x.

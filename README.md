@@ -44,9 +44,7 @@ There's more in demo/main.stet. To build and run it:
 - **Arithmetic keeps 16 leading terms,** unless an operand came from `keeping`. Then it keeps that
   count, or the larger of two. Choose before you calculate, since a dropped term doesn't come back.
 - **`==` on Numbers doesn't compile,** because it couldn't say undecided. Use `compare`.
-- **Keep ε out of the constants of a function that you give to `limit`.** It moves the argument by
-  that same ε, so the answer can be wrong, with no warning. **That rules out a limit inside a
-  limit,** if the inner function uses the outer argument, as it would for a second derivative.
+- **A limit's constants have to be ordinary numbers,** as the next section explains.
 - **Exact coefficients can be huge,** as in `Number(2).powi(n)`, so limit an exponent that comes from
   outside. Time and memory run out long before `:too_large`.
 - **`Number(1, 0)` and `Fraction(1, 0)` panic.** If a denominator could be zero, use `div`.
@@ -62,6 +60,36 @@ A call with no exact answer fails with a `Problem`:
 | `:irrational` | The square root of 2 + ε |
 | `:too_large` | 2 to a power above 2^56 |
 | `:sides_differ` | The limit of 1/x near 0 |
+| `:not_ordinary` | The limit of x + ε near 0 |
+
+## A limit's constants
+`limit` moves its argument by ε, so a constant that held an ε would move along with it.
+- A *constant* is any number that wasn't computed from that limit's own argument. So the argument of
+  an enclosing limit, at any depth, is a constant to the inner one.
+- It's *ordinary* if it's exact and has no term but that in ε^0, as (3 + ε) - ε is.
+- A limit fails with `:not_ordinary` if its function returns a constant that isn't ordinary, or if
+  its value comes from *mixing*. That's any call under Calculate in which such a constant met the
+  argument, or a number computed from it. It counts even if the terms then cancel, and what came from
+  mixing in an enclosing limit is never ordinary.
+
+So a second derivative is refused as a limit of limits. Take it with one, as the limit near h = 0 of
+(f(x + h) - 2f(x) + f(x - h)) / h². That's the second derivative wherever f has one. For x² at 3:
+
+```stet
+x = Number(3)
+second = limit(:near(Fraction(0)), h => {
+  x.add(h).powi(2).sub(x.powi(2).mul(Number(2))).add(x.sub(h).powi(2)).div(h.powi(2))
+})
+
+Console.print("{second}")  // 2
+```
+
+**A function can still mislead `limit`,** with no warning, by reading a number's parts, as
+`ordinary_part` does, or by choosing a branch from a comparison with a constant that isn't ordinary.
+Catching a failure that such a constant caused is a branch of that kind.
+
+`limit` calls its function twice on each side, so each level of nesting doubles the work. Don't save
+a number that came from the argument for a later call, as a cache would, since that may be refused.
 
 ## What's proved
 These hold for every call that returns. A *true value* of a number is its known terms, with any

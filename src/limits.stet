@@ -27,15 +27,62 @@ pub Limit is Shown {
 }
 
 // Evaluates `f` infinitely close to the point, on each side that it's approached from.
-pub fn find<E>(approach: Approach, f: fn(Number) -> Number fails E, max_terms: TermCount) -> Limit
-    fails Problem | E {
+pub fn find<E>(
+  approach: Approach,
+  f: fn(Number) -> Number fails Problem | E,
+  max_terms: TermCount,
+) -> Limit fails Problem | E {
   claim if succeeds {
-    every argument in approach.arguments() { limit_of(f(argument.keeping(max_terms))) == result }
+    every argument in approach.arguments() {
+      limit_of(f(argument.keeping(max_terms).marked(:first))) == result
+    }
   }
 
-  limits = approach.arguments().map(argument => limit_of(f(argument.keeping(max_terms))))
-  if limits.any(other => other != limits[0]) { fail Problem.sides_differ }
-  limits[0]
+  arguments = approach.arguments()
+  side = evaluate(f, arguments[0].keeping(max_terms))
+  if arguments.size == 1 { return side.limit() }
+
+  other_side = evaluate(f, arguments[1].keeping(max_terms)) catch failure {
+    // A side that's undecided is reported before a failure on the next one.
+    if not side.is_tainted { _ = side.limit() }
+    fail failure
+  }
+
+  if other_side.is_tainted { fail Problem.not_ordinary }
+  found = side.limit()
+  if other_side.limit() != found { fail Problem.sides_differ }
+  found
+}
+
+// A function's value on one side of the point, and whether that rests on a constant that isn't
+// ordinary.
+data Side { value: Number, is_tainted: Bool }
+
+fn Side.limit(self) -> Limit fails Problem {
+  if @is_tainted { fail :not_ordinary }
+  limit_of(@value)
+}
+
+// Runs `f` with each mark on its argument. origin.stet says why one run isn't enough.
+fn evaluate<E>(f: fn(Number) -> Number fails Problem | E, argument: Number) -> Side
+    fails Problem | E {
+  value = f(argument.marked(:first)) catch failure {
+    // If an enclosing argument has this mark too, a limit inside `f` takes the two for one. It may
+    // then give an answer that makes `f` fail, where with the other mark it would be refused.
+    if failure is not Problem(:not_ordinary) and passes_on_refusal(f, argument.marked(:second)) {
+      fail Problem.not_ordinary
+    }
+
+    fail failure
+  }
+
+  again = f(argument.marked(:second))
+  Side { is_tainted: value.is_tainted(:first) or again.is_tainted(:second), value }
+}
+
+fn passes_on_refusal<E>(f: fn(Number) -> Number fails Problem | E, argument: Number) -> Bool {
+  _ = f(argument) catch failure { return failure is Problem(:not_ordinary) }
+  false
 }
 
 fn Approach.arguments(self) -> List<Number> {

@@ -6,6 +6,7 @@ import ./fraction { Fraction }
 import ./math/bound { Bound }
 import ./math/ratio { Ratio, in_common_units }
 import ./math/series { Series, regroup }
+import ./origin { Mark, Origin }
 import ./problem { Problem }
 import ./product_queue { ProductQueue }
 import ./term {
@@ -21,7 +22,7 @@ pub const default_max_terms = 16
 //
 // The fields are private and the type isn't Equal, so that other packages can't use `==`. It would
 // call two numbers equal when only their known terms are.
-pub type Number { known: List<Term>, horizon: Horizon, chosen_terms: TermCount? }
+pub type Number { known: List<Term>, horizon: Horizon, chosen_terms: TermCount?, origin: Origin }
   claim @known.size <= (@chosen_terms else default_max_terms)
   claim every term in @known { term.coefficient.p() != 0 and @horizon.knows(term.exponent) }
   claim every j in 0..@known.size {
@@ -57,14 +58,14 @@ pub fn Number.term(coefficient: Fraction, exponent: Fraction) -> Number {
   claim result.chosen_terms is none
 
   known: List<Term> = if coefficient.is_zero() { [] } else { [Term { coefficient, exponent }] }
-  Number { known, horizon: :endless, chosen_terms: none }
+  Number { known, horizon: :endless, chosen_terms: none, origin: Origin {} }
 }
 
 // Returns O(ε^exponent), of which all that's known is that it has no term with a lower exponent.
 pub fn Number.unknown(exponent: Fraction) -> Number {
   claim result.terms().is_empty() and result.end() == :at(exponent.value())
 
-  Number.blank(:at(exponent), none)
+  Number.blank(:at(exponent), none, Origin {})
 }
 
 // Returns this number with at most `count` leading terms. What's computed from it keeps that many
@@ -73,7 +74,7 @@ pub fn Number.keeping(self, count: TermCount) -> Number {
   claim result.is_cut_from(@series(), @end())
   claim result.chosen_terms == count
 
-  var kept = Number.blank(@horizon, count)
+  var kept = Number.blank(@horizon, count, @origin)
   for at, term in @known {
     // What's kept lacks only the terms to come, until one is dropped.
     invariant kept.is_building(@series(), @end(), sum_of(@known[at..]))
@@ -119,12 +120,38 @@ fn Number.joint_choice(self, other: Number) -> TermCount? {
   max(mine, theirs)
 }
 
+// The origin that a result inherits from its two operands.
+fn Number.joint_origin(self, other: Number) -> Origin {
+  @origin.joined(@is_ordinary(), other.origin, other.is_ordinary())
+}
+
+// Whether the number is exactly a fraction, however it was made.
+fn Number.is_ordinary(self) -> Bool { @is_exact() and @known.all(term => term.exponent.is_zero()) }
+
+// Returns this number as the argument of a limit's function.
+internal fn Number.marked(self, mark: Mark) -> Number {
+  claim result.series() == @series() and result.end() == @end()
+  claim result.chosen_terms == @chosen_terms
+
+  Number { ..self, origin: Origin.of_argument(mark) }
+}
+
+// Whether a function's value rests on a constant that isn't ordinary, if its argument had this
+// mark.
+internal fn Number.is_tainted(self, mark: Mark) -> Bool {
+  match @origin.role(mark) {
+    :constant => not @is_ordinary()
+    :varying => false
+    :mixed => true
+  }
+}
+
 // A result starts with no terms, and gets them from `append`.
-fn Number.blank(take horizon: Horizon, chosen_terms: TermCount?) -> Number {
+fn Number.blank(take horizon: Horizon, chosen_terms: TermCount?, origin: Origin) -> Number {
   claim result.series() == Series.zero() and result.end() == horizon.value()
   claim result.chosen_terms == chosen_terms
 
-  Number { known: [], horizon, chosen_terms }
+  Number { known: [], horizon, chosen_terms, origin }
 }
 
 // Adds a result's next term. If there's no room for it, that's where knowledge ends.

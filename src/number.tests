@@ -1,6 +1,6 @@
 // 1 + ε + ε^2 + …, as far as there's room.
 fn geometric(count: Int) -> Number {
-  var number = Number.blank(:endless, none)
+  var number = Number.blank(:endless, none, Origin {})
   for n in 0..count {
     number.append(Term { coefficient: Fraction(1), exponent: Fraction(n) })
   }

@@ -62,7 +62,8 @@ fn Number.extreme(self, other: Number, wanted: Order) -> Number {
     order == wanted
   }
 
-  if is_mine { self } else { other }
+  // The choice depends on both operands, so the result comes from both.
+  Number { ..if is_mine { self } else { other }, origin: @joint_origin(other) }
 }
 
 // How many leading terms two numbers have in common.

@@ -15,7 +15,10 @@ pub fn Number.pow(self, exponent: Fraction) -> Number fails Problem {
     leading.coefficient.pow(exponent) fails problem
   }
 
-  if exponent.is_zero() { return Number { ..Number(1), chosen_terms: @chosen_terms } }
+  if exponent.is_zero() {
+    return Number { ..Number(1), chosen_terms: @chosen_terms, origin: @origin }
+  }
+
   leading = @known.first() else return @pow_without_terms(exponent)
 
   // The number is leading × (1 + u), where u is infinitesimal.
@@ -26,7 +29,8 @@ pub fn Number.pow(self, exponent: Fraction) -> Number fails Problem {
     exponent: leading.exponent.mul(exponent),
   }
 
-  var power = Number.blank(@horizon.shifted(start.exponent.sub(leading.exponent)), @chosen_terms)
+  horizon = @horizon.shifted(start.exponent.sub(leading.exponent))
+  var power = Number.blank(horizon, @chosen_terms, @origin)
 
   // This is Miller's recurrence. Let D multiply each term by its own exponent. Then y = (1 + u)^a
   // satisfies Dy = y × a × Du - Dy × u, where each term on the left depends only on earlier ones of
@@ -114,5 +118,5 @@ fn Number.pow_without_terms(self, exponent: Fraction) -> Number fails Problem {
   if exponent.sign() < 0 { fail @problem_as_divisor() }
   :at(end) = @horizon else return self
   if not exponent.denominator().magnitude.is_odd() { fail :undecided }
-  Number.blank(:at(end.mul(exponent)), @chosen_terms)
+  Number.blank(:at(end.mul(exponent)), @chosen_terms, @origin)
 }

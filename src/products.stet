@@ -12,7 +12,7 @@ pub fn Number.mul(self, other: Number) -> Number {
   claim result.inherits_count(self, other)
 
   horizon = other.scale(@horizon).nearer(@scale(other.horizon))
-  var product = Number.blank(horizon, @joint_choice(other))
+  var product = Number.blank(horizon, @joint_choice(other), @joint_origin(other))
   var pending = ProductQueue()
   for at, term in @known {
     invariant pending.total() == sum_of(@known[..at]).times(other.series())
@@ -66,7 +66,7 @@ pub fn Number.div(self, divisor: Number) -> Number fails Problem {
   // If b is off by d, then 1/b is off by about d/b².
   inverse_horizon = divisor.horizon.shifted(inverse.exponent.mul(Fraction(2)))
   horizon = @horizon.shifted(inverse.exponent).nearer(@scale(inverse_horizon))
-  var quotient = Number.blank(horizon, @joint_choice(divisor))
+  var quotient = Number.blank(horizon, @joint_choice(divisor), @joint_origin(divisor))
 
   // This is long division, with the remainder kept divided by the divisor's leading term.
   var remainder = ProductQueue()

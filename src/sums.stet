@@ -18,7 +18,7 @@ pub fn Number.add(self, other: Number) -> Number {
   claim result.inherits_count(self, other)
   claim result.known.size <= @known.size + other.known.size
 
-  var sum = Number.blank(@horizon.nearer(other.horizon), @joint_choice(other))
+  var sum = Number.blank(@horizon.nearer(other.horizon), @joint_choice(other), @joint_origin(other))
   var left = 0, right = 0
   while left < @known.size and right < other.known.size {
     invariant sum.inherits_count(self, other) and sum.known.size <= left + right

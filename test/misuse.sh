@@ -1,5 +1,6 @@
 #!/bin/sh
-# Checks that a user's program can't compare Numbers in a way that couldn't say undecided.
+# Checks that a user's program can't compare Numbers in a way that couldn't say undecided, or
+# change where one came from.
 # Code in this package may use `==` on them, so this builds a project that adds the package.
 set -eu
 
@@ -45,3 +46,4 @@ expect_refused 'a != b' not-comparable
 expect_refused 'a <= b' not-comparable
 expect_refused '[a].has(b)' unmet-trait
 expect_refused 'Set.of([a, b]).size' unmet-trait
+expect_refused 'b.marked(:first)' not-public

@@ -1,7 +1,7 @@
 // A limit's constants have to be ordinary numbers.
 
-import infinitesimal { Approach, Fraction, Number, Problem, limit }
-import ./formulas { as_number }
+import infinitesimal { Approach, Fraction, Limit, Number, Problem, limit }
+import ./formulas { Binary, Unary, as_number }
 import ./helpers { unknown }
 
 const epsilon: Number = Number.epsilon()
@@ -68,4 +68,128 @@ test "a constant can be ordinary though ε went into making it" {
 
 test "the refusal says what's wrong" {
   expect "{Problem.not_ordinary}" == "a limit's constants have to be ordinary numbers"
+}
+
+test "each call of two operands is refused, in either order, even if its result is then canceled" {
+  call = each(Binary.all)
+  constant = each(epsilon, Number.omega(), Number(1).add(unknown(1)))
+  zero = Number(0)
+  expect limit(above_zero, x => call.apply(x, constant).mul(zero)) fails :not_ordinary
+  expect limit(above_zero, x => call.apply(constant, x).mul(zero)) fails :not_ordinary
+}
+
+test "no call of one operand hides where its operand came from" {
+  call = each(Unary.neg, :abs, :sqrt, :powi(0), :powi(3), :pow(Fraction(1, 3)), :keeping(1))
+  expect limit(above_zero, x => call.apply(x.div(epsilon))) fails :not_ordinary
+  expect limit(above_zero, x => call.apply(x.sub(epsilon))) fails :not_ordinary
+  expect limit(above_zero, x => call.apply(x.sub(x)).add(epsilon).sub(epsilon)) fails :not_ordinary
+}
+
+test "min and max come from both operands, whichever they return" {
+  expect limit(above_zero, x => x.max(Number(5)).add(epsilon).sub(epsilon)) fails :not_ordinary
+  expect limit(above_zero, x => Number(-5).min(x).add(epsilon).sub(epsilon)) fails :not_ordinary
+}
+
+test "a value that would have been undecided is refused as :not_ordinary" {
+  expect limit(near_zero, x => x.add(unknown(0))) fails :not_ordinary
+  expect limit(near_zero, x => x.powi(-1).add(unknown(-1)).powi(3)) fails :not_ordinary
+  expect limit(near_zero, _ => unknown(0)) fails :not_ordinary
+}
+
+test "mixing that the value doesn't come from is harmless" {
+  found = limit(near_zero, x => {
+    _ = x.add(epsilon)
+    x
+  })
+
+  expect found == :finite(Fraction(0))
+}
+
+data OutOfDomain {}
+
+test "the function's own failure is passed on, even after mixing" {
+  expect limit(above_zero, x => Number(1).div(x.sub(epsilon))) fails :division_by_zero
+  expect limit(near_zero, x => x.sqrt().add(epsilon)) fails :not_real
+  expect limit(near_zero, x => if x.add(epsilon).sign() is :greater {
+    x.add(epsilon)
+  } else {
+    fail OutOfDomain {}
+  }) fails OutOfDomain {}
+}
+
+// With one term, this is O(1) near 0.
+fn all_cancels(x: Number) -> Number { x.add(Number(1)).sub(Number(1)).div(x) }
+
+test "an undecided side comes before a failure on the next, but not before a refusal" {
+  expect limit(near_zero, x => all_cancels(x).add(x.sqrt()), max_terms: 1) fails :undecided
+  expect limit(
+    near_zero,
+    x => if x.sign() is :greater { all_cancels(x) } else { epsilon },
+    max_terms: 1,
+  ) fails :not_ordinary
+}
+
+test "a side that's refused isn't undecided, so a failure on the next is passed on" {
+  expect limit(near_zero, x => x.sqrt().add(unknown(0))) fails :not_real
+}
+
+test "what's computed from the argument alone needn't be exact" {
+  expect limit(near_zero, x => all_cancels(x).powi(3).mul(x), max_terms: 1) == :finite(Fraction(0))
+}
+
+// The limit as the argument goes to 0 from above.
+fn from_above(f: fn(Number) -> Number fails Problem) -> Number fails Problem {
+  as_number(limit(above_zero, f))
+}
+
+test "the argument of a limit at any depth is a constant to those inside it" {
+  expect from_above(x => from_above(_ => from_above(z => z.div(x)))) fails :not_ordinary
+  expect from_above(_ => from_above(y => from_above(z => z.div(y)))) fails :not_ordinary
+  expect from_above(x => from_above(_ => from_above(_ => from_above(_ => x)))) fails :not_ordinary
+}
+
+test "an inner limit is refused on every call of the outer function" {
+  var answered = 0
+  _ = from_above(x => {
+    for constant in [x, Number(1).add(x).sqrt(), x.div(epsilon)] {
+      _ = from_above(y => y.add(constant)) catch :not_ordinary { continue }
+      answered += 1
+    }
+
+    x
+  })
+
+  expect answered == 0
+}
+
+test "what's computed from an enclosing argument is ordinary if its value is" {
+  expect "{from_above(x => from_above(y => y.add(x.div(x))))}" == "1"
+  expect "{from_above(x => from_above(y => y.sub(y).add(x.max(Number(5)))))}" == "5"
+  expect "{from_above(x => from_above(y => from_above(z => z.add(x.div(x).add(y.div(y))))))}" == "2"
+}
+
+test "what came from mixing in an enclosing limit is never ordinary" {
+  expect from_above(x => from_above(_ => x.div(epsilon))) fails :not_ordinary
+  expect from_above(x => from_above(y => y.add(x.sub(epsilon)))) fails :not_ordinary
+  expect from_above(x => from_above(y => from_above(_ => x.div(y)))) fails :not_ordinary
+}
+
+// If x/y were taken for 1, the innermost limit would be ∞, and the one around it would fail.
+test "a refusal three deep isn't hidden by a failure that a wrong answer would cause" {
+  expect from_above(x => from_above(y => from_above(z => x.div(y).div(z)))) fails :not_ordinary
+}
+
+test "a refusal can be caught, though the function may fail with a Problem too" {
+  found = limit(above_zero, x => x.div(epsilon)) catch :not_ordinary { Limit.infinity }
+  expect found == :infinity
+}
+
+test "a limit calls its function twice on each side" {
+  var calls = 0
+  _ = limit(near_zero, x => {
+    calls += 1
+    x
+  })
+
+  expect calls == 4
 }
