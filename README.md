@@ -121,11 +121,14 @@ finite sum of terms in place of its `O`.
   undecided exactly when all the known terms cancel and either number isn't exact.
 - The order is transitive and antisymmetric, and on fractions it's the usual one.
 
-**Bounds and limits** (src/sums.stet and src/limits.stet)
+**Bounds and limits** (src/sums.stet, src/limits.stet and src/mixing.stet)
 - `just_above(f)` is exactly f + ε, and `just_below(f)` is f - ε. Those, or ±1/ε, are where a limit
   evaluates its function, before they're cut to `max_terms`.
-- A limit that's read from the function's value is right for every true value of it. It's refused
-  only if that value has no known term, and may be more than infinitesimal.
+- A limit that's read from the function's value is right for every true value of it. The reading is
+  undecided only if that value has no known term, and may be more than infinitesimal.
+- A limit marks its argument. Every call under Calculate passes the mark on, and records mixing
+  exactly when a marked number meets an unmarked one that isn't ordinary, or an operand came from
+  mixing. No call of one operand, such as `keeping`, changes that record.
 
 **Fractions** are added, subtracted, multiplied, divided and compared exactly, and a power that's
 given is exact.
@@ -147,10 +150,11 @@ accepted.
   refused.
 - That fractions are in lowest terms. Their `==` relies on that, and so does telling an even root
   from an odd one, or one side's limit from the other's.
-- `limit` as a whole. That it passes `max_terms` on and makes both sides agree is proved only for
-  the functions that this package gives it. Nothing proves that a function's value ε away from a
-  point is its limit there. That's so for one that's made of ordinary constants and the calls listed
-  under Calculate, but not for one that takes its argument apart, as `ordinary_part` does.
+- `limit` as a whole. That it passes `max_terms` on, makes both sides agree and gives no answer from
+  mixing is proved only for the functions that this package gives it.
+- That a limit is right if its function only calculates and takes limits, and that it fails with
+  `:not_ordinary` just when the rule says, which includes telling its own argument from an enclosing
+  one. tests/limit_models.tests tries both on 20,000 random formulas, with limits up to four deep.
 - That the count is 16 if nobody chose, and which count `abs`, `min` and `max` return.
 - That `==` and `<=` on Numbers don't compile in a user's project (test/misuse.sh).
 - Printing, and `to_float`.

@@ -4,6 +4,7 @@ import ./fraction { Fraction }
 import ./math/ratio { Ratio }
 import ./math/series { Series }
 import ./number { Number, TermCount }
+import ./origin { Mark }
 import ./problem { Problem }
 
 // Where a function's argument goes. `:near` comes from both sides.
@@ -35,6 +36,14 @@ pub fn find<E>(
   claim if succeeds {
     every argument in approach.arguments() {
       limit_of(f(argument.keeping(max_terms).marked(:first))) == result
+    }
+  }
+
+  claim if succeeds {
+    every argument in approach.arguments() {
+      every mark: Mark {
+        not f(argument.keeping(max_terms).marked(mark)).is_tainted(mark)
+      }
     }
   }
 

@@ -1,6 +1,16 @@
 // The number type, and the ways to make one and to read its terms.
 
-part answers, exactness, meaning, notation, order, power_lemmas, powers, products, sharpness, sums
+part answers
+part exactness
+part meaning
+part mixing
+part notation
+part order
+part power_lemmas
+part powers
+part products
+part sharpness
+part sums
 
 import ./fraction { Fraction }
 import ./math/bound { Bound }
@@ -55,7 +65,7 @@ pub fn Number.omega() -> Number { Number.term(Fraction(1), Fraction(-1)) }
 // Returns coefficient × ε^exponent.
 pub fn Number.term(coefficient: Fraction, exponent: Fraction) -> Number {
   claim result.is_exactly(Series.term(coefficient.value(), exponent.value()))
-  claim result.chosen_terms is none
+  claim result.chosen_terms is none and result.origin == Origin {}
 
   known: List<Term> = if coefficient.is_zero() { [] } else { [Term { coefficient, exponent }] }
   Number { known, horizon: :endless, chosen_terms: none, origin: Origin {} }
@@ -64,6 +74,7 @@ pub fn Number.term(coefficient: Fraction, exponent: Fraction) -> Number {
 // Returns O(ε^exponent), of which all that's known is that it has no term with a lower exponent.
 pub fn Number.unknown(exponent: Fraction) -> Number {
   claim result.terms().is_empty() and result.end() == :at(exponent.value())
+  claim result.origin == Origin {}
 
   Number.blank(:at(exponent), none, Origin {})
 }
@@ -72,7 +83,7 @@ pub fn Number.unknown(exponent: Fraction) -> Number {
 // too, and if both operands have a count of their own, the larger one.
 pub fn Number.keeping(self, count: TermCount) -> Number {
   claim result.is_cut_from(@series(), @end())
-  claim result.chosen_terms == count
+  claim result.chosen_terms == count and result.origin == @origin
 
   var kept = Number.blank(@horizon, count, @origin)
   for at, term in @known {
@@ -122,16 +133,25 @@ fn Number.joint_choice(self, other: Number) -> TermCount? {
 
 // The origin that a result inherits from its two operands.
 fn Number.joint_origin(self, other: Number) -> Origin {
+  claim stems_from(result, self, other)
+
   @origin.joined(@is_ordinary(), other.origin, other.is_ordinary())
 }
 
 // Whether the number is exactly a fraction, however it was made.
-fn Number.is_ordinary(self) -> Bool { @is_exact() and @known.all(term => term.exponent.is_zero()) }
+fn Number.is_ordinary(self) -> Bool {
+  claim result == @is_a_fraction() by { only_a_fraction_has_no_other_exponent(self) }
+
+  @is_exact() and @known.all(term => term.exponent.is_zero())
+}
 
 // Returns this number as the argument of a limit's function.
 internal fn Number.marked(self, mark: Mark) -> Number {
   claim result.series() == @series() and result.end() == @end()
   claim result.chosen_terms == @chosen_terms
+  claim every each: Mark {
+    result.origin.role(each) == if each == mark { :varying } else { :constant }
+  }
 
   Number { ..self, origin: Origin.of_argument(mark) }
 }
@@ -139,6 +159,8 @@ internal fn Number.marked(self, mark: Mark) -> Number {
 // Whether a function's value rests on a constant that isn't ordinary, if its argument had this
 // mark.
 internal fn Number.is_tainted(self, mark: Mark) -> Bool {
+  claim result == (@origin.role(mark) is :mixed or @is_bad_constant(mark))
+
   match @origin.role(mark) {
     :constant => not @is_ordinary()
     :varying => false
@@ -149,7 +171,7 @@ internal fn Number.is_tainted(self, mark: Mark) -> Bool {
 // A result starts with no terms, and gets them from `append`.
 fn Number.blank(take horizon: Horizon, chosen_terms: TermCount?, origin: Origin) -> Number {
   claim result.series() == Series.zero() and result.end() == horizon.value()
-  claim result.chosen_terms == chosen_terms
+  claim result.chosen_terms == chosen_terms and result.origin == origin
 
   Number { known: [], horizon, chosen_terms, origin }
 }

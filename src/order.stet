@@ -36,14 +36,24 @@ pub fn Number.is_less(self, other: Number) -> Bool fails Problem {
 
 // If the sign is undecided, no terms are known, so there are none to negate.
 pub fn Number.abs(self) -> Number {
+  claim result.origin == @origin
+
   if @sign() is :less { @neg() } else { self }
 }
 
 // Returns the smaller number. If that's undecided, it returns the one that knows less.
-pub fn Number.min(self, other: Number) -> Number { @extreme(other, :less) }
+pub fn Number.min(self, other: Number) -> Number {
+  claim stems_from(result.origin, self, other)
+
+  @extreme(other, :less)
+}
 
 // Returns the larger number. If that's undecided, it returns the one that knows less.
-pub fn Number.max(self, other: Number) -> Number { @extreme(other, :greater) }
+pub fn Number.max(self, other: Number) -> Number {
+  claim stems_from(result.origin, self, other)
+
+  @extreme(other, :greater)
+}
 
 // Returns the fraction that's infinitely close to this number. It fails with :infinite if there's
 // none, and with :undecided if the unknown terms may be more than infinitesimal.

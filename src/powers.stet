@@ -10,6 +10,7 @@ pub fn Number.pow(self, exponent: Fraction) -> Number fails Problem {
     result.is_power_of(self, exponent) and result.chosen_terms == @chosen_terms
   }
 
+  claim if succeeds { result.origin == @origin }
   claim if exponent.p() == 0 { succeeds }
   claim if @known.first() is some(leading) and fails problem {
     leading.coefficient.pow(exponent) fails problem
@@ -91,7 +92,10 @@ internal spec fn Number.is_power_of(self, base: Number, exponent: Fraction) -> B
 
 pub fn Number.powi(self, exponent: Int) -> Number fails Problem {
   claim if succeeds { result.is_power_of(self, Fraction(exponent)) }
-  claim if succeeds { result.chosen_terms == @chosen_terms }
+  claim if succeeds {
+    result.chosen_terms == @chosen_terms and result.origin == @origin
+  }
+
   claim if fails problem { @pow(Fraction(exponent)) fails problem }
 
   @pow(Fraction(exponent))
@@ -99,7 +103,10 @@ pub fn Number.powi(self, exponent: Int) -> Number fails Problem {
 
 pub fn Number.sqrt(self) -> Number fails Problem {
   claim if succeeds { result.is_power_of(self, Fraction(1, 2)) }
-  claim if succeeds { result.chosen_terms == @chosen_terms }
+  claim if succeeds {
+    result.chosen_terms == @chosen_terms and result.origin == @origin
+  }
+
   claim if fails problem { @pow(Fraction(1, 2)) fails problem }
 
   @pow(Fraction(1, 2))

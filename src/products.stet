@@ -9,7 +9,7 @@ pub fn Number.mul(self, other: Number) -> Number {
   spec limit = @end().plus(other.start()).nearer(other.end().plus(@start()))
 
   claim result.is_cut_from(exact, limit)
-  claim result.inherits_count(self, other)
+  claim result.inherits_count(self, other) and stems_from(result.origin, self, other)
 
   horizon = other.scale(@horizon).nearer(@scale(other.horizon))
   var product = Number.blank(horizon, @joint_choice(other), @joint_origin(other))
@@ -55,6 +55,7 @@ pub fn Number.div(self, divisor: Number) -> Number fails Problem {
   }
 
   claim if succeeds { result.inherits_count(self, divisor) }
+  claim if succeeds { stems_from(result.origin, self, divisor) }
 
   leading = divisor.known.first() else fail divisor.problem_as_divisor()
   inverse = leading.inverse()
