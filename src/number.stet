@@ -135,6 +135,8 @@ fn Number.joint_choice(self, other: Number) -> TermCount? {
 fn Number.joint_origin(self, other: Number) -> Origin {
   claim stems_from(result, self, other)
 
+  // Outside a limit nothing is marked, so there's no need to look at the terms.
+  if @origin == Origin {} and other.origin == Origin {} { return @origin }
   @origin.joined(@is_ordinary(), other.origin, other.is_ordinary())
 }
 
