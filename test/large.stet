@@ -1,6 +1,6 @@
 // Checks the built package on inputs that are far larger than any that the tests generate.
 
-import infinitesimal { Fraction, Number }
+import infinitesimal { Fraction, Limit, Number, limit }
 
 data Wrong { expected: Text, found: Text }
 
@@ -23,4 +23,13 @@ fn main() {
 
   tiny = epsilon.powi(Int.max_value()).powi(Int.max_value())
   confirm(Number(1).add(tiny).sub(Number(1)).div(tiny), "1")
+
+  // The first 19,999 terms of the difference cancel.
+  found = limit(:near(Fraction(0)), x => {
+    one = Number(1)
+    rest = one.sub(x)
+    one.div(rest).sub(one.sub(x.powi(19_999)).div(rest)).div(x.powi(19_999))
+  }, max_terms: 20_000)
+
+  if found != Limit.finite(Fraction(1)) { fail Wrong { expected: "1", found: "{found}" } }
 }

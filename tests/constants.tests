@@ -162,6 +162,17 @@ test "an inner limit is refused on every call of the outer function" {
   expect answered == 0
 }
 
+// Nests this many limits, each of which adds its own argument as that goes to 1.
+fn nested(depth: Size, innermost: Number) -> Number fails Problem {
+  if depth == 0 { return copy innermost }
+  as_number(limit(:above(Fraction(1)), x => x.add(nested(depth - 1, innermost))))
+}
+
+test "limits can be nested deeply" {
+  expect "{nested(12, Number(0))}" == "12"
+  expect limit(:infinity, x => nested(12, x)) fails :not_ordinary
+}
+
 test "what's computed from an enclosing argument is ordinary if its value is" {
   expect "{from_above(x => from_above(y => y.add(x.div(x))))}" == "1"
   expect "{from_above(x => from_above(y => y.sub(y).add(x.max(Number(5)))))}" == "5"
