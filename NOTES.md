@@ -1,12 +1,7 @@
 # Notes
 
 ## Open questions about the spec
-- **Does a number that a limit's function saved for a later call have to follow rule 7?** `limit`
-  keeps no state, so it can't tell such a number from one that belongs to an enclosing limit. It
-  refuses a function that returns its cached results, and a constant that came from mixing in a limit
-  that has ended. README.md says not to save them.
-- **May nested limits take twice as long at each level?** It's taken that they may. For the same
-  reason, each one runs its function twice, so d levels run the innermost 2^d times as often.
+None.
 
 ## Rules that must always hold
 1. The infinitesimal is above zero, and below every positive fraction.
@@ -18,7 +13,12 @@
    whatever its constants are.
 5. Arithmetic keeps as many leading terms as I chose, and never drops one without recording it.
 6. What has no exact answer, such as a division by zero, is refused and never guessed.
-7. A limit whose constants are all ordinary is never refused as `:not_ordinary`.
+7. A limit whose constants are all ordinary is never refused as `:not_ordinary`. A number that my
+   function saved from one call for a later one isn't covered, and may be refused.
+8. Every term that `exp`, `ln`, `sin`, `cos`, `tan` and `atan` show is the true one, and none is
+   missing before knowledge ends, whatever the argument's unknown terms are.
+9. A bound is never tighter than the truth, and never taken for an exact number. So a limit that I'm
+   given is that of the real function, and where that has no limit I'm given none.
 
 ## Other rules
 - A number carries its count of terms, and passes it on to whatever is computed from it. If two
@@ -28,7 +28,20 @@
   infinity.
 - A power's size has no cap, except that an exponent beyond ±2^56 is refused.
   `Number(2).powi(1_000_000_000_000)` runs until it's stopped or memory runs out.
-- Arithmetic means sums, products, quotients and fractional powers. There's no sin, exp or ln.
+- `exp`, `ln`, `sin`, `cos`, `tan` and `atan` give a Taylor series if the argument's ordinary part is
+  their centre, which is 1 for `ln` and 0 for the others. It's exact only at the centre itself.
+- Such a series keeps as many terms as the argument's count, and its knowledge ends at the first that
+  it drops, or where the argument's does if that's sooner. For `cos`, the argument's first exponent is
+  added to the argument's end, or that end is doubled if no term is known.
+- Away from the centre, those calls give one of the bounds in README.md, or fail with the first of
+  these that fits:
+  1. `:not_real`, for `ln` of a negative number or an exact 0.
+  2. `:undecided`, for `ln` of a number whose sign is undecided, and for `exp`, `tan` or `atan` of one
+     whose ordinary part is.
+  3. `:no_series`, for `exp` of a positive, infinitely large number, and `tan` of any infinitely large
+     one.
+  4. `:irrational`, for any other ordinary part, and for `atan` of an infinitely large number.
+- A bound that was computed from a limit's argument counts as computed from it.
 - Anything to the power 0 is exactly 1, even 0 or a number with no known terms.
 - An even root is the positive one, and an odd root of a negative number is negative.
 - An exact 0 times any number is an exact 0.
