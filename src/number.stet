@@ -1,6 +1,7 @@
 // The number type, and the ways to make one and to read its terms.
 
 part answers
+part elementary
 part exactness
 part meaning
 part mixing
@@ -11,6 +12,7 @@ part powers
 part products
 part sharpness
 part sums
+part taylor
 
 import ./fraction { Fraction }
 import ./math/bound { Bound }

@@ -79,6 +79,11 @@ pub fn ProductQueue.pop(edit self, horizon: Horizon) -> Term? {
   none
 }
 
+// The exponent before which the sum has no terms. Those at it may still cancel.
+internal fn ProductQueue.next_exponent(self) -> Horizon {
+  if @heap.rows.first() is some(top) { :at(top.leading.exponent) } else { :endless }
+}
+
 fn ProductQueue.pop_product(edit self) -> Term {
   claim (old self).total() == result.value().plus(@total())
   claim (old self).front() == :at(result.exponent.value()) and (old self).front().at_most(@front())

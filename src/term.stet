@@ -51,6 +51,12 @@ pub fn Term.scaled(self, factor: Fraction) -> Term {
   Term { coefficient: @coefficient.mul(factor), exponent: @exponent }
 }
 
+// Multiplies the term by its own exponent.
+internal fn Term.weighted(self) -> Term { @scaled(@exponent) }
+
+// Divides the term by its own exponent, which undoes `weighted`.
+internal fn Term.unweighted(self) -> Term fails Problem { @scaled(Fraction(1).div(@exponent)) }
+
 pub fn Term.inverse(self) -> Term fails Problem {
   claim fails == (@coefficient.p() == 0)
   claim if succeeds { result.exponent.value() == @exponent.value().neg() }

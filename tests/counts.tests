@@ -1,6 +1,7 @@
 // The count of terms has to reach every result, or a later step would keep the wrong number.
 
 import infinitesimal { Approach, Fraction, Number, limit }
+import ./formulas { Elementary }
 import ./helpers { polynomial, unknown }
 
 // One number of each kind that the arithmetic treats apart. Nobody has chosen its count.
@@ -44,6 +45,14 @@ test "a result of one operand has that operand's count" {
   expect chosen_count(a.powi(each(0, 1, 2))) == count
   expect chosen_count(a.pow(Fraction(1, 3))) == count
   if not a.terms().is_empty() { expect chosen_count(a.powi(-1)) == count }
+}
+
+test "an exponential, a logarithm or a trigonometric function has its argument's count" {
+  count: Int? = each(none, 3, 40)
+  (omega, near_one) = (Number.omega(), polynomial([1, 1]))
+  a = each(Number(0), Number(1), Number.epsilon(), near_one, omega, omega.neg(), unknown(0))
+  result = each(Elementary.all).apply(with_count(a, count)) catch _ { return }
+  expect chosen_count(result) == count
 }
 
 test "a product keeps as many terms as its second operand chose" {

@@ -5,6 +5,7 @@ import random { Rng }
 import ./helpers { polynomial, unknown }
 
 pub type Unary = neg | abs | sqrt | powi(Int) | pow(Fraction) | keeping(TermCount)
+pub type Elementary = exp | sin | cos
 pub type Binary = add | sub | mul | div | min | max
 
 pub type Formula =
@@ -22,6 +23,14 @@ pub fn Unary.apply(self, a: Number) -> Number fails Problem {
     :powi(exponent) => a.powi(exponent)
     :pow(exponent) => a.pow(exponent)
     :keeping(count) => a.keeping(count)
+  }
+}
+
+pub fn Elementary.apply(self, a: Number) -> Number fails Problem {
+  match self {
+    :exp => a.exp()
+    :sin => a.sin()
+    :cos => a.cos()
   }
 }
 

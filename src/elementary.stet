@@ -1,0 +1,34 @@
+// Exponentials, logarithms and trigonometry. This file decides whether a call gives a series, a
+// bound or a refusal, and taylor.stet works out the series.
+
+part of number
+
+// Returns e to the power of an infinitesimal. For a negative, infinitely large number it returns
+// the bound O(ε^n), where n is the count of terms.
+pub fn Number.exp(self) -> Number fails Problem {
+  part = @ordinary_part() catch :infinite {
+    if @sign() is :greater { fail :no_series }
+    return @bound_at(Fraction(@max_terms()))
+  }
+
+  if not part.is_zero() { fail :irrational }
+  @curve_series(:exp)
+}
+
+// Returns the sine of an infinitesimal angle, in radians. If the angle is infinitely large, or its
+// ordinary part is undecided, it returns the bound O(1).
+pub fn Number.sin(self) -> Number fails Problem { @wave(:sin) }
+
+// Returns the cosine, of the same angles and with the same bound as `sin`.
+pub fn Number.cos(self) -> Number fails Problem { @wave(:cos) }
+
+fn Number.wave(self, curve: Curve) -> Number fails Problem {
+  part = @ordinary_part() catch :infinite | :undecided { return @bound_at(Fraction(0)) }
+  if not part.is_zero() { fail :irrational }
+  @curve_series(curve)
+}
+
+// Returns O(ε^exponent), as a result that was computed from this number.
+fn Number.bound_at(self, exponent: Fraction) -> Number {
+  Number.blank(:at(exponent), @chosen_terms, @origin)
+}

@@ -1,0 +1,76 @@
+// Examples of exponentials, logarithms and trigonometry. taylor_model.tests tries generated ones.
+
+import infinitesimal { Fraction, Number, Problem }
+import ./helpers { polynomial, power, unknown }
+
+const epsilon: Number = Number.epsilon()
+const omega: Number = Number.omega()
+
+test "a series keeps as many terms as its argument, and ends at the first that it drops" {
+  x = epsilon.keeping(3)
+  expect "{x.exp()}" == "1 + ε + (1/2)ε^2 + O(ε^3)"
+  expect "{x.sin()}" == "ε - (1/6)ε^3 + (1/120)ε^5 + O(ε^7)"
+  expect "{x.cos()}" == "1 - (1/2)ε^2 + (1/24)ε^4 + O(ε^6)"
+}
+
+test "a term that cancels isn't counted" {
+  expect "{epsilon.sub(power(2).div(Number(2))).keeping(3).exp()}" == "1 + ε - (1/3)ε^3 + O(ε^4)"
+}
+
+test "exponents that are far apart cost no more than the terms that are kept" {
+  x = power(1, 1_000_000_000).add(power(1_000_000_000)).keeping(2)
+  expect "{x.cos()}" == "1 - (1/2)ε^(1/500000000) + O(ε^(1/250000000))"
+}
+
+test "a result is exact at the centre" {
+  zero = Number(0)
+  for one in [zero.exp(), zero.cos()] { expect one.compare(Number(1)) == :equal }
+  expect zero.sin().compare(zero) == :equal
+}
+
+test "a series can be compared" { expect epsilon.sin().compare(epsilon) == :less }
+
+test "a series knows as much as its argument allows" {
+  rough = epsilon.add(unknown(3))
+  expect "{rough.exp()}" == "1 + ε + (1/2)ε^2 + O(ε^3)"
+  expect "{rough.cos()}" == "1 - (1/2)ε^2 + O(ε^4)"
+  expect "{unknown(1).cos()}" == "1 + O(ε^2)"
+}
+
+test "a sine or a cosine is O(1) if its angle may be more than finite, or isn't known" {
+  angle = each(omega, omega.neg().add(Number(1)), unknown(0), unknown(-3))
+  expect "{angle.sin()}" == "O(1)"
+  expect "{angle.cos()}" == "O(1)"
+}
+
+test "the exponential of a negative, infinitely large number is bounded by the count of terms" {
+  expect "{omega.neg().exp()}" == "O(ε^16)"
+  expect "{power(-1, 99).neg().add(unknown(0)).keeping(3).exp()}" == "O(ε^3)"
+}
+
+test "a bound is never taken for an exact number" {
+  bound = each(omega.sin(), omega.cos(), omega.neg().exp())
+  expect bound.terms().is_empty() and not bound.is_exact()
+  expect bound.sign() == :undecided and bound.compare(bound) == :undecided
+  expect Number(1).div(bound) fails :undecided
+}
+
+test "an argument that isn't known well enough is refused" {
+  expect each(unknown(0), unknown(-1)).exp() fails :undecided
+}
+
+test "a result that no power of ε bounds is refused" { expect omega.exp() fails :no_series }
+
+test "an ordinary part that isn't the centre is refused" {
+  x = each(Number(1), polynomial([1, 1]), Number(-1, 2).add(unknown(1)))
+  expect x.exp() fails :irrational
+  expect x.sin() fails :irrational
+  expect x.cos() fails :irrational
+}
+
+test "the refusals say what's wrong, for roots too" {
+  expect "{Problem.no_series}" == "the result can't be written in powers of ε"
+  expect "{Problem.not_real}" == "the result isn't a real number"
+  expect "{Problem.irrational}"
+    == "the result needs a coefficient that isn't a fraction, so it can't be exact"
+}

@@ -1,0 +1,74 @@
+// A slow model of the Taylor series, which adds up its argument's powers one by one.
+
+import infinitesimal { Fraction, Number }
+import ./formulas { Elementary }
+import ./helpers { power }
+import ./model { Sample, Series, describes }
+
+fn one_over_factorial(n: Int) -> Fraction {
+  if n == 0 { Fraction(1) } else { one_over_factorial(n - 1).div(Fraction(n)) }
+}
+
+fn alternating(n: Int) -> Fraction {
+  Fraction(if n % 2 == 0 { 1 } else { -1 })
+}
+
+// The coefficient of u^n, where u is how far the argument is from the centre.
+fn taylor_coefficient(call: Elementary, n: Int) -> Fraction {
+  match call {
+    :exp => one_over_factorial(n)
+    :sin if n % 2 == 1 => alternating(n / 2).mul(one_over_factorial(n))
+    :cos if n % 2 == 0 => alternating(n / 2).mul(one_over_factorial(n))
+    :sin | :cos => Fraction(0)
+  }
+}
+
+// The series of an infinitesimal u, up to and including the exponent `last`, in sixths.
+fn taylor(call: Elementary, u: Series, last: Int) -> Series {
+  var sum = Series {}, raised = u.to_the(0)
+  for n in 0..=last {
+    factor = taylor_coefficient(call, n)
+    for sixths, coefficient in raised.coefficients { sum.put(sixths, coefficient.mul(factor)) }
+    raised = raised.times(u)
+    raised.coefficients.retain((sixths, _) => sixths <= last)
+  }
+
+  sum
+}
+
+// Where the unknown terms of u first reach the result.
+fn reach(call: Elementary, u: Number) -> Fraction? {
+  end = try u.unknown_from()
+  if call is :cos { end.add(u.terms().first()?.exponent else end) } else { end }
+}
+
+fn in_sixths(exponent: Fraction) -> Int {
+  exponent.mul(Fraction(6)).numerator().to_int() else panic("exponents are small")
+}
+
+// Checks a call on the infinitesimal u, one of whose true values is given.
+fn check_series(call: Elementary, u: Number, truth: Series) {
+  result = call.apply(u)
+  expect result.max_terms() == u.max_terms() and result.terms().size <= u.max_terms()
+  expect result.is_exact() == (u.sign() is :equal)
+
+  last = in_sixths(result.unknown_from() else Fraction(0))
+  expected = taylor(call, truth, last)
+  expect describes(result, expected)
+
+  // If the unknown terms don't end it, it's full, and ends at a term that it had to drop.
+  if result.unknown_from() != reach(call, u) {
+    if reach(call, u) is some(end) { expect last < in_sixths(end) }
+    expect result.terms().size == u.max_terms() and not expected.at(last).is_zero()
+  }
+}
+
+// A sample's exponents start at -1, so a shift of more than 6 sixths makes it infinitesimal.
+type Shift = Int where 7 <= it <= 12
+
+test "each series agrees with the model" (a: Sample, shift: Shift) {
+  step = Series { coefficients: Map.of_pairs([(Int(shift), Fraction(1))]) }
+  for call in Elementary.all {
+    check_series(call, a.number().mul(power(shift, 6)), a.truth().times(step))
+  }
+}
