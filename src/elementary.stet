@@ -15,6 +15,16 @@ pub fn Number.exp(self) -> Number fails Problem {
   @curve_series(:exp)
 }
 
+// Returns the natural logarithm of a number that's infinitely close to 1. For a positive one that's
+// infinitely small or large it returns the bound O(ε^(-1/n)), where n is the count of terms.
+pub fn Number.ln(self) -> Number fails Problem {
+  leading = @known.first() else fail if @is_exact() { :not_real } else { :undecided }
+  if leading.coefficient.sign() < 0 { fail :not_real }
+  if not leading.exponent.is_zero() { return @bound_at(Fraction(-1, @max_terms())) }
+  if leading.coefficient.compare(Fraction(1)) != 0 { fail :irrational }
+  @ln_series()
+}
+
 // Returns the sine of an infinitesimal angle, in radians. If the angle is infinitely large, or its
 // ordinary part is undecided, it returns the bound O(1).
 pub fn Number.sin(self) -> Number fails Problem { @wave(:sin) }

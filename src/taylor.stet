@@ -44,3 +44,22 @@ fn Number.curve_series(self, curve: Curve) -> Number fails Problem {
     }
   }
 }
+
+// This solves Dy = Dx / x.
+fn Number.ln_series(self) -> Number fails Problem { @weighted().div(self).unweighted() }
+
+// This is D. It drops the ordinary part, whose exponent is 0.
+fn Number.weighted(self) -> Number {
+  varying = if @known.first() is some(first) and first.exponent.is_zero() {
+    @known[1..]
+  } else {
+    @known[..]
+  }
+
+  Number { ..self, known: varying.map(term => term.weighted()) }
+}
+
+// Undoes D, for an infinitesimal.
+fn Number.unweighted(self) -> Number fails Problem {
+  Number { ..self, known: @known.map(term => term.unweighted()) }
+}

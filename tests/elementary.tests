@@ -13,6 +13,11 @@ test "a series keeps as many terms as its argument, and ends at the first that i
   expect "{x.cos()}" == "1 - (1/2)ε^2 + (1/24)ε^4 + O(ε^6)"
 }
 
+test "exponents can be fractions" {
+  expect "{Number(1).add(power(1, 2)).keeping(3).ln()}"
+    == "ε^(1/2) - (1/2)ε + (1/3)ε^(3/2) + O(ε^2)"
+}
+
 test "a term that cancels isn't counted" {
   expect "{epsilon.sub(power(2).div(Number(2))).keeping(3).exp()}" == "1 + ε - (1/3)ε^3 + O(ε^4)"
 }
@@ -25,16 +30,23 @@ test "exponents that are far apart cost no more than the terms that are kept" {
 test "a result is exact at the centre" {
   zero = Number(0)
   for one in [zero.exp(), zero.cos()] { expect one.compare(Number(1)) == :equal }
-  expect zero.sin().compare(zero) == :equal
+  for result in [zero.sin(), Number(1).ln()] { expect result.compare(zero) == :equal }
 }
 
 test "a series can be compared" { expect epsilon.sin().compare(epsilon) == :less }
+
+test "undoing a logarithm doesn't claim to be exact" {
+  back = polynomial([1, 1]).ln().exp()
+  expect "{back}" == "1 + ε + O(ε^17)"
+  expect back.compare(polynomial([1, 1])) == :undecided
+}
 
 test "a series knows as much as its argument allows" {
   rough = epsilon.add(unknown(3))
   expect "{rough.exp()}" == "1 + ε + (1/2)ε^2 + O(ε^3)"
   expect "{rough.cos()}" == "1 - (1/2)ε^2 + O(ε^4)"
   expect "{unknown(1).cos()}" == "1 + O(ε^2)"
+  expect "{Number(1).add(unknown(1)).ln()}" == "O(ε)"
 }
 
 test "a sine or a cosine is O(1) if its angle may be more than finite, or isn't known" {
@@ -48,14 +60,24 @@ test "the exponential of a negative, infinitely large number is bounded by the c
   expect "{power(-1, 99).neg().add(unknown(0)).keeping(3).exp()}" == "O(ε^3)"
 }
 
+test "the logarithm of an infinitely small or large number is bounded by the count of terms" {
+  expect "{polynomial([0, 2]).ln()}" == "O(ε^(-1/16))"
+  expect "{omega.keeping(4).ln()}" == "O(ε^(-1/4))"
+}
+
 test "a bound is never taken for an exact number" {
-  bound = each(omega.sin(), omega.cos(), omega.neg().exp())
+  bound = each(omega.sin(), omega.cos(), omega.neg().exp(), epsilon.ln())
   expect bound.terms().is_empty() and not bound.is_exact()
   expect bound.sign() == :undecided and bound.compare(bound) == :undecided
   expect Number(1).div(bound) fails :undecided
 }
 
+test "a logarithm that isn't real is refused, whatever else is wrong with it" {
+  expect each(Number(0), epsilon.neg(), Number(-1), Number(-2), omega.neg()).ln() fails :not_real
+}
+
 test "an argument that isn't known well enough is refused" {
+  expect each(unknown(1), unknown(0), unknown(-1)).ln() fails :undecided
   expect each(unknown(0), unknown(-1)).exp() fails :undecided
 }
 
@@ -66,6 +88,7 @@ test "an ordinary part that isn't the centre is refused" {
   expect x.exp() fails :irrational
   expect x.sin() fails :irrational
   expect x.cos() fails :irrational
+  expect x.add(Number(1)).ln() fails :irrational
 }
 
 test "the refusals say what's wrong, for roots too" {

@@ -5,7 +5,7 @@ import random { Rng }
 import ./helpers { polynomial, unknown }
 
 pub type Unary = neg | abs | sqrt | powi(Int) | pow(Fraction) | keeping(TermCount)
-pub type Elementary = exp | sin | cos
+pub type Elementary = exp | ln | sin | cos
 pub type Binary = add | sub | mul | div | min | max
 
 pub type Formula =
@@ -29,6 +29,7 @@ pub fn Unary.apply(self, a: Number) -> Number fails Problem {
 pub fn Elementary.apply(self, a: Number) -> Number fails Problem {
   match self {
     :exp => a.exp()
+    :ln => a.ln()
     :sin => a.sin()
     :cos => a.cos()
   }

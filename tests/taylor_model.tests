@@ -17,9 +17,10 @@ fn alternating(n: Int) -> Fraction {
 fn taylor_coefficient(call: Elementary, n: Int) -> Fraction {
   match call {
     :exp => one_over_factorial(n)
+    :ln if n > 0 => alternating(n + 1).div(Fraction(n))
     :sin if n % 2 == 1 => alternating(n / 2).mul(one_over_factorial(n))
     :cos if n % 2 == 0 => alternating(n / 2).mul(one_over_factorial(n))
-    :sin | :cos => Fraction(0)
+    :ln | :sin | :cos => Fraction(0)
   }
 }
 
@@ -46,9 +47,14 @@ fn in_sixths(exponent: Fraction) -> Int {
   exponent.mul(Fraction(6)).numerator().to_int() else panic("exponents are small")
 }
 
-// Checks a call on the infinitesimal u, one of whose true values is given.
-fn check_series(call: Elementary, u: Number, truth: Series) {
-  result = call.apply(u)
+// Checks a call on its centre plus an infinitesimal, one of whose true values is given.
+fn check_series(call: Elementary, offset: Number, truth: Series) {
+  centre = Number(if call is :ln { 1 } else { 0 })
+  argument = centre.add(offset)
+  result = call.apply(argument)
+
+  // The centre may have taken the place of a term.
+  u = argument.sub(centre)
   expect result.max_terms() == u.max_terms() and result.terms().size <= u.max_terms()
   expect result.is_exact() == (u.sign() is :equal)
 
