@@ -32,6 +32,20 @@ pub fn Number.sin(self) -> Number fails Problem { @wave(:sin) }
 // Returns the cosine, of the same angles and with the same bound as `sin`.
 pub fn Number.cos(self) -> Number fails Problem { @wave(:cos) }
 
+// Returns the tangent of an infinitesimal angle, in radians.
+pub fn Number.tan(self) -> Number fails Problem {
+  part = @ordinary_part() catch :infinite { fail :no_series }
+  if not part.is_zero() { fail :irrational }
+  @with_spare_terms(:tan)
+}
+
+// Returns the angle, in radians, whose tangent is this infinitesimal.
+pub fn Number.atan(self) -> Number fails Problem {
+  part = @ordinary_part() catch :infinite { fail :irrational }
+  if not part.is_zero() { fail :irrational }
+  @with_spare_terms(:atan)
+}
+
 fn Number.wave(self, curve: Curve) -> Number fails Problem {
   part = @ordinary_part() catch :infinite | :undecided { return @bound_at(Fraction(0)) }
   if not part.is_zero() { fail :irrational }

@@ -48,6 +48,31 @@ fn Number.curve_series(self, curve: Curve) -> Number fails Problem {
 // This solves Dy = Dx / x.
 fn Number.ln_series(self) -> Number fails Problem { @weighted().div(self).unweighted() }
 
+// The functions that take several steps of arithmetic, each of which may drop terms.
+type Composite = tan | atan
+
+// If terms cancel, those that a step dropped can end a result's knowledge before it has all that it
+// may keep. So this tries again with more, until the result has a term to drop or knows as much as
+// its argument. One of those has to happen, since only the series of an exact 0 has an end.
+fn Number.with_spare_terms(self, function: Composite) -> Number fails Problem {
+  count = @max_terms()
+  var spare = 1
+  loop {
+    // No number fills the largest count, so that one needs no spare terms.
+    x = @keeping(count.saturating_add(spare))
+    y = match function {
+      :tan => x.curve_series(:sin).div(x.curve_series(:cos))
+      :atan => x.weighted().div(Number(1).add(x.mul(x))).unweighted()
+    }
+
+    if y.known.size > count or y.horizon == @horizon {
+      return Number { ..y.keeping(count), chosen_terms: @chosen_terms }
+    }
+
+    spare *= 2
+  }
+}
+
 // This is D. It drops the ordinary part, whose exponent is 0.
 fn Number.weighted(self) -> Number {
   varying = if @known.first() is some(first) and first.exponent.is_zero() {

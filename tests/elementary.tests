@@ -11,6 +11,8 @@ test "a series keeps as many terms as its argument, and ends at the first that i
   expect "{x.exp()}" == "1 + ε + (1/2)ε^2 + O(ε^3)"
   expect "{x.sin()}" == "ε - (1/6)ε^3 + (1/120)ε^5 + O(ε^7)"
   expect "{x.cos()}" == "1 - (1/2)ε^2 + (1/24)ε^4 + O(ε^6)"
+  expect "{x.tan()}" == "ε + (1/3)ε^3 + (2/15)ε^5 + O(ε^7)"
+  expect "{x.atan()}" == "ε - (1/3)ε^3 + (1/5)ε^5 + O(ε^7)"
 }
 
 test "exponents can be fractions" {
@@ -30,10 +32,15 @@ test "exponents that are far apart cost no more than the terms that are kept" {
 test "a result is exact at the centre" {
   zero = Number(0)
   for one in [zero.exp(), zero.cos()] { expect one.compare(Number(1)) == :equal }
-  for result in [zero.sin(), Number(1).ln()] { expect result.compare(zero) == :equal }
+  for result in [zero.sin(), zero.tan(), zero.atan(), Number(1).ln()] {
+    expect result.compare(zero) == :equal
+  }
 }
 
-test "a series can be compared" { expect epsilon.sin().compare(epsilon) == :less }
+test "a series can be compared" {
+  expect epsilon.sin().compare(epsilon) == :less
+  expect epsilon.tan().compare(epsilon) == :greater
+}
 
 test "undoing a logarithm doesn't claim to be exact" {
   back = polynomial([1, 1]).ln().exp()
@@ -49,7 +56,14 @@ test "a series knows as much as its argument allows" {
   expect "{Number(1).add(unknown(1)).ln()}" == "O(ε)"
 }
 
-test "a sine or a cosine is O(1) if its angle may be more than finite, or isn't known" {
+test "the largest count of terms is allowed" {
+  x = epsilon.add(unknown(4)).keeping(Int.max_value())
+  expect "{x.tan()}" == "ε + (1/3)ε^3 + O(ε^4)"
+  expect "{x.atan()}" == "ε - (1/3)ε^3 + O(ε^4)"
+  expect "{x.ln()}" == "O(ε^(-1/{Int.max_value()}))"
+}
+
+test "a sine or a cosine is O(1) if its angle is infinitely large, or too little is known of it" {
   angle = each(omega, omega.neg().add(Number(1)), unknown(0), unknown(-3))
   expect "{angle.sin()}" == "O(1)"
   expect "{angle.cos()}" == "O(1)"
@@ -78,17 +92,29 @@ test "a logarithm that isn't real is refused, whatever else is wrong with it" {
 
 test "an argument that isn't known well enough is refused" {
   expect each(unknown(1), unknown(0), unknown(-1)).ln() fails :undecided
-  expect each(unknown(0), unknown(-1)).exp() fails :undecided
+  x = each(unknown(0), unknown(-1))
+  expect x.exp() fails :undecided
+  expect x.tan() fails :undecided
+  expect x.atan() fails :undecided
 }
 
-test "a result that no power of ε bounds is refused" { expect omega.exp() fails :no_series }
+test "a result that no power of ε bounds is refused" {
+  expect omega.exp() fails :no_series
+  expect each(omega, omega.neg()).tan() fails :no_series
+}
 
 test "an ordinary part that isn't the centre is refused" {
   x = each(Number(1), polynomial([1, 1]), Number(-1, 2).add(unknown(1)))
   expect x.exp() fails :irrational
   expect x.sin() fails :irrational
   expect x.cos() fails :irrational
+  expect x.tan() fails :irrational
+  expect x.atan() fails :irrational
   expect x.add(Number(1)).ln() fails :irrational
+}
+
+test "the arctangent of an infinitely large number is refused, since it's close to π/2" {
+  expect each(omega, omega.neg()).atan() fails :irrational
 }
 
 test "the refusals say what's wrong, for roots too" {

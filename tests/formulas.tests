@@ -5,7 +5,7 @@ import random { Rng }
 import ./helpers { polynomial, unknown }
 
 pub type Unary = neg | abs | sqrt | powi(Int) | pow(Fraction) | keeping(TermCount)
-pub type Elementary = exp | ln | sin | cos
+pub type Elementary = exp | ln | sin | cos | tan | atan
 pub type Binary = add | sub | mul | div | min | max
 
 pub type Formula =
@@ -32,6 +32,8 @@ pub fn Elementary.apply(self, a: Number) -> Number fails Problem {
     :ln => a.ln()
     :sin => a.sin()
     :cos => a.cos()
+    :tan => a.tan()
+    :atan => a.atan()
   }
 }
 

@@ -2,7 +2,7 @@
 
 import infinitesimal { Fraction, Number }
 import ./formulas { Elementary }
-import ./helpers { power }
+import ./helpers { power, unknown }
 import ./model { Sample, Series, describes }
 
 fn one_over_factorial(n: Int) -> Fraction {
@@ -13,6 +13,18 @@ fn alternating(n: Int) -> Fraction {
   Fraction(if n % 2 == 0 { 1 } else { -1 })
 }
 
+// Euler's zigzag number, from Seidel's triangle. For an odd n, it's the nth derivative of tan at 0.
+fn zigzag(n: Int) -> Fraction {
+  var row: List<Fraction> = [Fraction(1)]
+  for _ in 0..n {
+    var next: List<Fraction> = [Fraction(0)]
+    for above in row.reversed() { next.push(next[next.size - 1].add(above)) }
+    row = next
+  }
+
+  row[n]
+}
+
 // The coefficient of u^n, where u is how far the argument is from the centre.
 fn taylor_coefficient(call: Elementary, n: Int) -> Fraction {
   match call {
@@ -20,7 +32,9 @@ fn taylor_coefficient(call: Elementary, n: Int) -> Fraction {
     :ln if n > 0 => alternating(n + 1).div(Fraction(n))
     :sin if n % 2 == 1 => alternating(n / 2).mul(one_over_factorial(n))
     :cos if n % 2 == 0 => alternating(n / 2).mul(one_over_factorial(n))
-    :ln | :sin | :cos => Fraction(0)
+    :atan if n % 2 == 1 => alternating(n / 2).div(Fraction(n))
+    :ln | :sin | :cos | :atan => Fraction(0)
+    :tan => zigzag(n).mul(one_over_factorial(n)).mul(Fraction(n % 2))
   }
 }
 
@@ -28,6 +42,7 @@ fn taylor_coefficient(call: Elementary, n: Int) -> Fraction {
 fn taylor(call: Elementary, u: Series, last: Int) -> Series {
   var sum = Series {}, raised = u.to_the(0)
   for n in 0..=last {
+    if raised.coefficients.is_empty() { break }
     factor = taylor_coefficient(call, n)
     for sixths, coefficient in raised.coefficients { sum.put(sixths, coefficient.mul(factor)) }
     raised = raised.times(u)
@@ -76,5 +91,24 @@ test "each series agrees with the model" (a: Sample, shift: Shift) {
   step = Series { coefficients: Map.of_pairs([(Int(shift), Fraction(1))]) }
   for call in Elementary.all {
     check_series(call, a.number().mul(power(shift, 6)), a.truth().times(step))
+  }
+}
+
+// Each argument is the start of a series that the call undoes, so the result's next terms cancel.
+test "a series agrees with the model where many of its terms cancel" {
+  (one, count) = (Number(1), each(1..=7))
+  x = power(1, each(1, 2)).keeping(count + 1)
+  arcsine = x.div(one.sub(x.mul(x)).sqrt()).atan()
+  for inner in [one.add(x).ln(), x.exp().sub(one), arcsine, x.tan(), x.atan()] {
+    var u = Number(0), truth = Series {}
+    for term in inner.terms().first_items(count) {
+      u = u.add(Number.term(term.coefficient, term.exponent))
+      truth.put(in_sixths(term.exponent), term.coefficient)
+    }
+
+    for call in Elementary.all {
+      check_series(call, u.keeping(count), truth)
+      check_series(call, u.add(unknown(12)).keeping(count), truth)
+    }
   }
 }
