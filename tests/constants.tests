@@ -1,7 +1,7 @@
 // A limit's constants have to be ordinary numbers.
 
 import infinitesimal { Approach, Fraction, Limit, Number, Problem, limit }
-import ./formulas { Binary, Unary, as_number }
+import ./formulas { Binary, Elementary, Unary, as_number }
 import ./helpers { unknown }
 
 const epsilon: Number = Number.epsilon()
@@ -83,6 +83,34 @@ test "no call of one operand hides where its operand came from" {
   expect limit(above_zero, x => call.apply(x.div(epsilon))) fails :not_ordinary
   expect limit(above_zero, x => call.apply(x.sub(epsilon))) fails :not_ordinary
   expect limit(above_zero, x => call.apply(x.sub(x)).add(epsilon).sub(epsilon)) fails :not_ordinary
+}
+
+test "exponentials, logarithms and trigonometry follow the same rule about constants" {
+  expect limit(near_zero, x => x.add(epsilon).sin()) fails :not_ordinary
+  expect limit(near_zero, x => x.mul(epsilon.cos())) fails :not_ordinary
+  expect limit(:near(Fraction(2)), x => x.mul(Number(0).exp())) == :finite(Fraction(2))
+}
+
+test "no series hides where its argument came from, even at the centre" {
+  call = each(Elementary.all)
+  centre = Number(if call is :ln { 1 } else { 0 })
+  expect limit(above_zero, x => call.apply(centre.add(x).add(epsilon))) fails :not_ordinary
+  expect limit(above_zero, x => call.apply(centre.add(x).sub(epsilon))) fails :not_ordinary
+  expect limit(above_zero, x => {
+    call.apply(centre.add(x).sub(x)).add(epsilon).sub(epsilon)
+  }) fails :not_ordinary
+}
+
+test "a bound counts as computed from the argument only if it was" {
+  (call, sign) = each(
+    (Elementary.sin, Number(1)),
+    (Elementary.cos, Number(1)),
+    (Elementary.ln, Number(1)),
+    (Elementary.exp, Number(-1)),
+  )
+  expect limit(above_zero, x => x.mul(call.apply(sign.div(x)))) == :finite(Fraction(0))
+  expect limit(above_zero, x => x.mul(call.apply(sign.div(epsilon)))) fails :not_ordinary
+  expect limit(above_zero, x => x.mul(call.apply(sign.div(x.add(epsilon))))) fails :not_ordinary
 }
 
 test "min and max come from both operands, whichever they return" {

@@ -12,6 +12,7 @@ pub type Formula =
   | constant(Number)
   | argument(Size)  // That of the limit at this depth, where the outermost is at 0.
   | unary(Unary, Formula)
+  | elementary(Elementary, Formula)
   | binary(Binary, Formula, Formula)
   | limit(Approach, TermCount, Formula)
 
@@ -59,6 +60,7 @@ pub fn Formula.value(self, arguments: [Number]) -> Number fails Problem {
     :constant(number) => number
     :argument(depth) => arguments[depth]
     :unary(call, a) => call.apply(a.value(arguments))
+    :elementary(call, a) => call.apply(a.value(arguments))
     :binary(call, a, b) => call.apply(a.value(arguments), b.value(arguments))
     :limit(approach, max_terms, body) => {
       as_number(limit(approach, x => body.value(arguments + [x]), max_terms))
@@ -85,7 +87,7 @@ pub fn draw_limit(edit rng: Rng, depth: Size = 0, height: Int = 5) -> Formula {
 }
 
 fn draw(edit rng: Rng, depth: Size, height: Int) -> Formula {
-  kind = if height <= 0 { rng.below(2) } else { rng.below(10) }
+  kind = if height <= 0 { rng.below(2) } else { rng.below(12) }
   match kind {
     0 => :constant(draw_constant(edit rng))
     1 => :argument(rng.below(depth))
@@ -96,6 +98,7 @@ fn draw(edit rng: Rng, depth: Size, height: Int) -> Formula {
       operand = draw(edit rng, depth, height - 2)
       :binary(pick(edit rng, [Binary.sub, :div]), operand, operand)
     }
+    7 | 8 => :elementary(pick(edit rng, Elementary.all), draw(edit rng, depth, height - 1))
     else => :binary(
       pick(edit rng, Binary.all),
       draw(edit rng, depth, height - 1 - rng.below(3)),

@@ -2,7 +2,7 @@
 
 import infinitesimal { Approach, Fraction, Limit, Number, Problem }
 import random
-import ./formulas { Formula, as_number, draw_limit }
+import ./formulas { Elementary, Formula, as_number, draw_limit }
 
 const formula_count = 20_000
 
@@ -24,6 +24,7 @@ fn true_value(formula: Formula, arguments: [Number]) -> Number fails Problem {
     :constant(number) => number
     :argument(depth) => arguments[depth]
     :unary(call, a) => call.apply(true_value(a, arguments))
+    :elementary(call, a) => true_result(call, true_value(a, arguments))
     :binary(call, a, b) => call.apply(true_value(a, arguments), true_value(b, arguments))
     :limit(approach, max_terms, body) => {
       exponent = Fraction(1_000_000).pow(Fraction(arguments.size + 1))
@@ -36,6 +37,16 @@ fn true_value(formula: Formula, arguments: [Number]) -> Number fails Problem {
       sides[0]
     }
   }
+}
+
+// The package's bound on exp is a low power of ε, and this model's steps are far smaller. In truth,
+// the exponential of a negative, infinitely large number is smaller than any power of any step.
+fn true_result(call: Elementary, a: Number) -> Number fails Problem {
+  if call is :exp and a.terms().first() is some(leading) and leading.exponent.sign() < 0 {
+    if leading.coefficient.sign() < 0 { return Number.unknown(Fraction(10).pow(Fraction(100))) }
+  }
+
+  call.apply(a)
 }
 
 // Drops the terms that vanish with the argument's step, which are those beyond this exponent.
@@ -85,6 +96,10 @@ fn traced(formula: Formula, arguments: [Traced]) -> Traced fails Problem {
     :constant(number) => Traced { number }
     :argument(depth) => arguments[depth]
     :unary(call, operand) => {
+      a = traced(operand, arguments)
+      Traced { ..a, number: call.apply(a.number) }
+    }
+    :elementary(call, operand) => {
       a = traced(operand, arguments)
       Traced { ..a, number: call.apply(a.number) }
     }
