@@ -24,6 +24,12 @@ fn main() {
   tiny = epsilon.powi(Int.max_value()).powi(Int.max_value())
   confirm(Number(1).add(tiny).sub(Number(1)).div(tiny), "1")
 
+  // Every one of 200 terms has to be right for the rest to cancel.
+  angle = epsilon.add(epsilon.powi(2)).keeping(200)
+  confirm(angle.exp().ln(), "ε + ε^2 + O(ε^200)")
+  confirm(angle.tan().atan(), "ε + ε^2 + O(ε^201)")
+  confirm(angle.sin().powi(2).add(angle.cos().powi(2)), "1 + O(ε^201)")
+
   // The first 19,999 terms of the difference cancel.
   found = limit(:near(Fraction(0)), x => {
     one = Number(1)

@@ -63,9 +63,21 @@ fn confirm_roots() {
   }
 }
 
+fn confirm_long_series() {
+  count = 200
+  x = Number.epsilon().add(Number.epsilon().powi(2)).keeping(count)
+  confirm_soon("exp", () => x.exp().terms().size == count)
+  confirm_soon("ln", () => Number(1).add(x).ln().terms().size == count)
+  confirm_soon("sin", () => x.sin().terms().size == count)
+  confirm_soon("cos", () => x.cos().terms().size == count)
+  confirm_soon("tan", () => x.tan().terms().size == count)
+  confirm_soon("atan", () => x.atan().terms().size == count)
+}
+
 fn main() {
   confirm_long_fractions()
   confirm_roots()
+  confirm_long_series()
   confirm_soon("20 years of daily interest", () => {
     rate = Number(10_001, 10_000)
     var balance = Number(1)
