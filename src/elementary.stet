@@ -6,6 +6,14 @@ part of number
 // Returns e to the power of an infinitesimal. For a negative, infinitely large number it returns
 // the bound O(ε^n), where n is the count of terms.
 pub fn Number.exp(self) -> Number fails Problem {
+  claim if succeeds { result.comes_from(self) }
+  claim if @is_infinite() and @is_negative() {
+    succeeds and result.is_bound(Ratio.whole(@max_terms()))
+  } else if not @is_near(0) {
+    fails problem and problem == @refusal(if_infinite: :no_series)
+  }
+
+  proof reads_its_ordinary_part(self)
   part = @ordinary_part() catch :infinite {
     if @sign() is :greater { fail :no_series }
     return @bound_at(Fraction(@max_terms()))
@@ -18,22 +26,63 @@ pub fn Number.exp(self) -> Number fails Problem {
 // Returns the natural logarithm of a number that's infinitely close to 1. For a positive one that's
 // infinitely small or large it returns the bound O(ε^(-1/n)), where n is the count of terms.
 pub fn Number.ln(self) -> Number fails Problem {
+  claim if succeeds { result.comes_from(self) }
+  claim if @is_negative() or @is_exactly(Series.zero()) {
+    fails :not_real
+  } else if @series() == Series.zero() {
+    fails :undecided
+  } else if @series().start() != :at(Ratio.zero()) {
+    succeeds and result.is_bound(Ratio.of(-1, @max_terms()))
+  } else if not @is_near(1) {
+    fails :irrational
+  }
+
+  proof starts_with_its_first_term(self)
   leading = @known.first() else fail if @is_exact() { :not_real } else { :undecided }
   if leading.coefficient.sign() < 0 { fail :not_real }
-  if not leading.exponent.is_zero() { return @bound_at(Fraction(-1, @max_terms())) }
+  if not leading.exponent.is_zero() {
+    exponent = Fraction(-1, @max_terms())
+    proof exponent.has_value(Ratio.of(-1, @max_terms()), -1, @max_terms())
+    return @bound_at(exponent)
+  }
+
   if leading.coefficient.compare(Fraction(1)) != 0 { fail :irrational }
   @ln_series()
 }
 
 // Returns the sine of an infinitesimal angle, in radians. If the angle is infinitely large, or its
 // ordinary part is undecided, it returns the bound O(1).
-pub fn Number.sin(self) -> Number fails Problem { @wave(:sin) }
+pub fn Number.sin(self) -> Number fails Problem {
+  claim if succeeds { result.comes_from(self) }
+  claim if @is_infinite() or not @end().covers(Ratio.zero()) {
+    succeeds and result.is_bound(Ratio.zero())
+  } else if not @is_near(0) {
+    fails :irrational
+  }
+
+  @wave(:sin)
+}
 
 // Returns the cosine, of the same angles and with the same bound as `sin`.
-pub fn Number.cos(self) -> Number fails Problem { @wave(:cos) }
+pub fn Number.cos(self) -> Number fails Problem {
+  claim if succeeds { result.comes_from(self) }
+  claim if @is_infinite() or not @end().covers(Ratio.zero()) {
+    succeeds and result.is_bound(Ratio.zero())
+  } else if not @is_near(0) {
+    fails :irrational
+  }
+
+  @wave(:cos)
+}
 
 // Returns the tangent of an infinitesimal angle, in radians.
 pub fn Number.tan(self) -> Number fails Problem {
+  claim if succeeds { result.comes_from(self) }
+  claim if not @is_near(0) {
+    fails problem and problem == @refusal(if_infinite: :no_series)
+  }
+
+  proof reads_its_ordinary_part(self)
   part = @ordinary_part() catch :infinite { fail :no_series }
   if not part.is_zero() { fail :irrational }
   @with_spare_terms(:tan)
@@ -41,12 +90,19 @@ pub fn Number.tan(self) -> Number fails Problem {
 
 // Returns the angle, in radians, whose tangent is this infinitesimal.
 pub fn Number.atan(self) -> Number fails Problem {
+  claim if succeeds { result.comes_from(self) }
+  claim if not @is_near(0) {
+    fails problem and problem == @refusal(if_infinite: :irrational)
+  }
+
+  proof reads_its_ordinary_part(self)
   part = @ordinary_part() catch :infinite { fail :irrational }
   if not part.is_zero() { fail :irrational }
   @with_spare_terms(:atan)
 }
 
 fn Number.wave(self, curve: Curve) -> Number fails Problem {
+  proof reads_its_ordinary_part(self)
   part = @ordinary_part() catch :infinite | :undecided { return @bound_at(Fraction(0)) }
   if not part.is_zero() { fail :irrational }
   @curve_series(curve)
@@ -55,4 +111,33 @@ fn Number.wave(self, curve: Curve) -> Number fails Problem {
 // Returns O(ε^exponent), as a result that was computed from this number.
 fn Number.bound_at(self, exponent: Fraction) -> Number {
   Number.blank(:at(exponent), @chosen_terms, @origin)
+}
+
+// Why a call is refused for an argument that isn't known to be near its centre.
+spec fn Number.refusal(self, if_infinite: Problem) -> Problem {
+  if @is_infinite() {
+    if_infinite
+  } else if @end().covers(Ratio.zero()) {
+    :irrational
+  } else {
+    :undecided
+  }
+}
+
+proof fn reads_its_ordinary_part(a: Number) {
+  claim if a.ordinary_part() returns part {
+    not a.is_infinite() and a.end().covers(Ratio.zero()) and a.is_near(0) == (part.p() == 0)
+  }
+
+  claim if a.ordinary_part() fails problem {
+    (problem is :infinite and a.is_infinite())
+      or (problem is :undecided and not a.is_infinite() and not a.end().covers(Ratio.zero()))
+  }
+
+  claim if a.is_infinite() and a.sign() returns sign { (sign is :greater) == not a.is_negative() }
+
+  starts_with_its_first_term(a)
+  ordinary_parts_are_right(a, a.series())
+  signs_are_right(a, a.series())
+  series.order_is_total(a.series(), Series.zero())
 }

@@ -60,7 +60,7 @@ proof fn parts_of_values(a: Fraction, b: Fraction) {
   ratio.operations_by_parts(a.value(), a.p(), a.q(), b.value(), b.p(), b.q())
 }
 
-proof fn Fraction.has_value(self, value: Ratio, p: Int, q: Int) {
+internal proof fn Fraction.has_value(self, value: Ratio, p: Int, q: Int) {
   require q != 0, @is_ratio(p, q), value.is_ratio(p, q)
   claim @value() == value
 

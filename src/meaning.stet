@@ -24,6 +24,27 @@ internal spec fn Number.is_exactly(self, value: Series) -> Bool {
   @series() == value and @end() is :endless
 }
 
+// Whether the number's ordinary part is known to be this whole number.
+spec fn Number.is_near(self, value: Int) -> Bool {
+  @series().is_near(value) and @end().covers(Ratio.zero())
+}
+
+// Whether the number is known to be infinitely large.
+spec fn Number.is_infinite(self) -> Bool { @series().start().below(:at(Ratio.zero())) }
+
+// Whether the number is known to be below zero.
+spec fn Number.is_negative(self) -> Bool { @series().leading().below(Ratio.zero()) }
+
+// Whether the number is O(ε^exponent), and nothing more is known of it.
+spec fn Number.is_bound(self, exponent: Ratio) -> Bool {
+  @series() == Series.zero() and @end() == :at(exponent)
+}
+
+// Whether the number has the count and the origin of its one operand.
+spec fn Number.comes_from(self, operand: Number) -> Bool {
+  @chosen_terms == operand.chosen_terms and @origin == operand.origin
+}
+
 // Whether knowledge ends in the right place for a result whose operands settle it up to `limit`,
 // and whose first wrong or missing term is at `error`. It ends before the limit only if it's full.
 internal spec fn Number.stops_at(self, error: Bound, limit: Bound) -> Bool {

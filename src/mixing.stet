@@ -37,3 +37,13 @@ proof fn only_a_fraction_has_no_other_exponent(number: Number) {
   if not number.known.is_empty() { split_first(number.known[1..]) }
   described_terms_are_exact(number, number.series(), Ratio.zero())
 }
+
+// A number's origin doesn't change when it meets one of the same origin, or a plain fraction.
+proof fn keeps_origin(joint: Number, a: Number, b: Number) {
+  require stems_from(joint.origin, a, b)
+  require a.origin == b.origin or (a.origin == Origin {} and a.is_a_fraction())
+  claim joint.origin == b.origin
+
+  prove joint.origin.role(:first) == b.origin.role(:first)
+  prove joint.origin.role(:second) == b.origin.role(:second)
+}

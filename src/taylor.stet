@@ -18,6 +18,8 @@ table Curve | value: Int | slope: Int | sign: Int {
 // left depends only on earlier ones on the right, so two queues hold Dy and Dz, and feed each
 // other.
 fn Number.curve_series(self, curve: Curve) -> Number fails Problem {
+  claim if succeeds { result.comes_from(self) }
+
   dx = @known.map(term => term.weighted())
   signed_dx = dx.map(term => term.scaled(Fraction(curve.sign)))
 
@@ -31,6 +33,8 @@ fn Number.curve_series(self, curve: Curve) -> Number fails Problem {
   y.append(value)
 
   loop {
+    invariant y.comes_from(self)
+
     next = dy.next_exponent().nearer(dz.next_exponent())
     if next is not :at(exponent) or not y.horizon.covers(exponent) { return y }
 
@@ -46,7 +50,12 @@ fn Number.curve_series(self, curve: Curve) -> Number fails Problem {
 }
 
 // This solves Dy = Dx / x.
-fn Number.ln_series(self) -> Number fails Problem { @weighted().div(self).unweighted() }
+fn Number.ln_series(self) -> Number fails Problem {
+  proved require @is_near(1)
+  claim if succeeds { result.comes_from(self) }
+
+  @weighted().div(self).unweighted()
+}
 
 // The functions that take several steps of arithmetic, each of which may drop terms.
 type Composite = tan | atan
@@ -55,14 +64,18 @@ type Composite = tan | atan
 // may keep. So this tries again with more, until the result has a term to drop or knows as much as
 // its argument. One of those has to happen, since only the series of an exact 0 has an end.
 fn Number.with_spare_terms(self, function: Composite) -> Number fails Problem {
+  proved require @is_near(0)
+  claim if succeeds { result.comes_from(self) }
+
   count = @max_terms()
   var spare = 1
   loop {
     // No number fills the largest count, so that one needs no spare terms.
     x = @keeping(count.saturating_add(spare))
+    proof cut_stays_near(x, self)
     y = match function {
-      :tan => x.curve_series(:sin).div(x.curve_series(:cos))
-      :atan => x.weighted().div(Number(1).add(x.mul(x))).unweighted()
+      :tan => x.tan_steps()
+      :atan => x.atan_steps()
     }
 
     if y.known.size > count or y.horizon == @horizon {
@@ -73,8 +86,39 @@ fn Number.with_spare_terms(self, function: Composite) -> Number fails Problem {
   }
 }
 
+fn Number.tan_steps(self) -> Number fails Problem {
+  proved require @is_near(0)
+  claim if succeeds { result.origin == @origin }
+
+  (sine, cosine) = (@curve_series(:sin), @curve_series(:cos))
+  tangent = sine.div(cosine)
+  proof keeps_origin(tangent, sine, cosine)
+  tangent
+}
+
+// This solves Dy = Dx / (1 + x²).
+fn Number.atan_steps(self) -> Number fails Problem {
+  proved require @is_near(0)
+  claim if succeeds { result.origin == @origin }
+
+  (one, square, dx) = (Number(1), @mul(self), @weighted())
+  divisor = one.add(square)
+  dy = dx.div(divisor)
+  proof {
+    keeps_origin(square, self, self)
+    keeps_origin(divisor, one, square)
+    keeps_origin(dy, dx, divisor)
+  }
+
+  dy.unweighted()
+}
+
 // This is D. It drops the ordinary part, whose exponent is 0.
 fn Number.weighted(self) -> Number {
+  proved require not @is_infinite()
+  claim result.comes_from(self) and result.end() == @end()
+
+  proof starts_with_its_first_term(self)
   varying = if @known.first() is some(first) and first.exponent.is_zero() {
     @known[1..]
   } else {
@@ -86,5 +130,16 @@ fn Number.weighted(self) -> Number {
 
 // Undoes D, for an infinitesimal.
 fn Number.unweighted(self) -> Number fails Problem {
+  claim if succeeds { result.comes_from(self) and result.end() == @end() }
+
   Number { ..self, known: @known.map(term => term.unweighted()) }
+}
+
+proof fn cut_stays_near(cut: Number, a: Number) {
+  require a.is_near(0), cut.is_cut_from(a.series(), a.end())
+  claim cut.is_near(0)
+
+  cut_describes(cut, a.series(), a.end(), a.series())
+  starts_with_its_first_term(cut)
+  series.agreeing_starts(cut.series(), a.series(), cut.end())
 }

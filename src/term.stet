@@ -52,10 +52,31 @@ pub fn Term.scaled(self, factor: Fraction) -> Term {
 }
 
 // Multiplies the term by its own exponent.
-internal fn Term.weighted(self) -> Term { @scaled(@exponent) }
+internal fn Term.weighted(self) -> Term {
+  claim result.value() == @value().weighted() by {
+    series.weighted_term(@coefficient.value(), @exponent.value())
+  }
+
+  claim identical(result.exponent, @exponent)
+  claim (result.coefficient.p() == 0) == (@coefficient.p() == 0 or @exponent.p() == 0)
+
+  @scaled(@exponent)
+}
 
 // Divides the term by its own exponent, which undoes `weighted`.
-internal fn Term.unweighted(self) -> Term fails Problem { @scaled(Fraction(1).div(@exponent)) }
+internal fn Term.unweighted(self) -> Term fails Problem {
+  claim fails == (@exponent.p() == 0)
+  claim if succeeds { result.value().weighted() == @value() } by {
+    series.weighted_term(result.coefficient.value(), @exponent.value())
+  }
+
+  claim if succeeds {
+    identical(result.exponent, @exponent)
+      and (result.coefficient.p() == 0) == (@coefficient.p() == 0)
+  }
+
+  Term { coefficient: @coefficient.div(@exponent), exponent: @exponent }
+}
 
 pub fn Term.inverse(self) -> Term fails Problem {
   claim fails == (@coefficient.p() == 0)

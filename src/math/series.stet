@@ -111,6 +111,11 @@ pub spec fn Series.epsilon() -> Series { Series.term(Ratio.one(), Ratio.one()) }
 // The coefficient of the largest term.
 pub inline spec fn Series.leading(self) -> Ratio { @at(@start().point()) }
 
+// Whether the series is infinitely close to a whole number.
+pub spec fn Series.is_near(self, value: Int) -> Bool {
+  Bound.at(Ratio.zero()).at_most(@start()) and @at(Ratio.zero()) == Ratio.whole(value)
+}
+
 // Whether this series is the smaller. The largest term in which they differ decides.
 pub spec fn Series.below(self, other: Series) -> Bool {
   @minus(other).leading().below(Ratio.zero())
