@@ -7,9 +7,11 @@ part of number
 // the bound O(ε^n), where n is the count of terms.
 pub fn Number.exp(self) -> Number fails Problem {
   claim if succeeds { result.comes_from(self) }
-  claim if @is_infinite() and @is_negative() {
+  claim if @is_near(0) {
+    succeeds and result.is_series_of(:exp, self) and result.ends_by(@end())
+  } else if @is_infinite() and @is_negative() {
     succeeds and result.is_bound(Ratio.whole(@max_terms()))
-  } else if not @is_near(0) {
+  } else {
     fails problem and problem == @refusal(if_infinite: :no_series)
   }
 
@@ -54,9 +56,11 @@ pub fn Number.ln(self) -> Number fails Problem {
 // ordinary part is undecided, it returns the bound O(1).
 pub fn Number.sin(self) -> Number fails Problem {
   claim if succeeds { result.comes_from(self) }
-  claim if @is_infinite() or not @end().covers(Ratio.zero()) {
+  claim if @is_near(0) {
+    succeeds and result.is_series_of(:sin, self) and result.ends_by(@end())
+  } else if @is_infinite() or not @end().covers(Ratio.zero()) {
     succeeds and result.is_bound(Ratio.zero())
-  } else if not @is_near(0) {
+  } else {
     fails :irrational
   }
 
@@ -66,9 +70,11 @@ pub fn Number.sin(self) -> Number fails Problem {
 // Returns the cosine, of the same angles and with the same bound as `sin`.
 pub fn Number.cos(self) -> Number fails Problem {
   claim if succeeds { result.comes_from(self) }
-  claim if @is_infinite() or not @end().covers(Ratio.zero()) {
+  claim if @is_near(0) {
+    succeeds and result.is_series_of(:cos, self) and result.ends_by(@end().plus(@start()))
+  } else if @is_infinite() or not @end().covers(Ratio.zero()) {
     succeeds and result.is_bound(Ratio.zero())
-  } else if not @is_near(0) {
+  } else {
     fails :irrational
   }
 

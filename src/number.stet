@@ -13,9 +13,11 @@ part products
 part sharpness
 part sums
 part taylor
+part taylor_lemmas
 
 import ./fraction { Fraction }
-import ./math/bound { Bound }
+import ./math/bound { Bound, sums_keep_order }
+import ./math/equations { Function, Solution, has_slope }
 import ./math/ratio { Ratio, in_common_units }
 import ./math/series { Series, regroup }
 import ./origin { Mark, Origin }

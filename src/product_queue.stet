@@ -81,6 +81,8 @@ pub fn ProductQueue.pop(edit self, horizon: Horizon) -> Term? {
 
 // The exponent before which the sum has no terms. Those at it may still cancel.
 internal fn ProductQueue.next_exponent(self) -> Horizon {
+  claim result.value().at_most(@total().start()) by { starts_at_front(self) }
+
   if @heap.rows.first() is some(top) { :at(top.leading.exponent) } else { :endless }
 }
 

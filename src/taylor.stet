@@ -7,44 +7,83 @@
 
 part of number
 
-// The functions for which f'' = sign × f, with their value and slope at 0.
-table Curve | value: Int | slope: Int | sign: Int {
-  exp       | 1          | 1          | 1
-  sin       | 0          | 1          | -1
-  cos       | 1          | 0          | -1
+// The functions that are their own second derivative, or for a wave its negation, with their value
+// and slope at 0.
+table Curve | value: Int | slope: Int | is_wave: Bool {
+  exp       | 1          | 1          | false
+  sin       | 0          | 1          | true
+  cos       | 1          | 0          | true
 }
 
-// With y = f(x) and z = f'(x), this solves Dy = z × Dx and Dz = sign × y × Dx. Each term on the
-// left depends only on earlier ones on the right, so two queues hold Dy and Dz, and feed each
-// other.
-fn Number.curve_series(self, curve: Curve) -> Number fails Problem {
-  claim if succeeds { result.comes_from(self) }
+// What a term of the function adds to its second derivative.
+fn Curve.bend(self, term: Term) -> Term {
+  claim result.value() == @bent(term.value())
 
-  dx = @known.map(term => term.weighted())
-  signed_dx = dx.map(term => term.scaled(Fraction(curve.sign)))
+  if @is_wave { term.neg() } else { term }
+}
+
+// With y = f(x) and z = f'(x), this solves Dy = z × Dx and Dz = ±y × Dx. Each term on the left
+// depends only on earlier ones on the right, so two queues hold Dy and Dz, and feed each other.
+fn Number.curve_series(self, curve: Curve) -> Number fails Problem {
+  proved require @is_near(0)
+  claim succeeds and result.comes_from(self) and result.is_near(curve.value)
+  claim succeeds
+    and result.is_series_of(curve.function(), self)
+    and result.ends_by(curve.reach(self))
+
+  dx = @weighted()
+  value = Term { coefficient: Fraction(curve.value), exponent: Fraction(0) }
+  slope = Term { coefficient: Fraction(curve.slope), exponent: Fraction(0) }
+  spec (x, first) = (@series(), value)
+  spec var found = Found { y: value.value(), z: slope.value() }
+  proof found.begins(curve, x, value, slope)
+  var dy = ProductQueue(), dz = ProductQueue()
+  dy.add(slope, dx.known)
+  dz.add(curve.bend(value), dx.known)
 
   // Where a curve is level, a change of d in x only moves it by about x × d.
   horizon = if curve.slope == 0 { @scale(@horizon) } else { @horizon }
   var y = Number.blank(horizon, @chosen_terms, @origin)
-  var dy = ProductQueue(), dz = ProductQueue()
-  value = Term { coefficient: Fraction(curve.value), exponent: Fraction(0) }
-  dy.add(Term { coefficient: Fraction(curve.slope), exponent: Fraction(0) }, dx)
-  dz.add(value, signed_dx)
+  spec blank = y
   y.append(value)
+  proof {
+    prove horizon.value().covers(Ratio.zero()) by {
+      in_common_units([@end().point(), @start().point()])
+    }
+
+    keeps_term(blank, y, Series.zero(), first)
+  }
 
   loop {
-    invariant y.comes_from(self)
+    invariant y.comes_from(self) and y.has_kept(found.y, curve, self)
+    invariant found.is_queued(curve, x, dy.total(), dz.total())
 
     next = dy.next_exponent().nearer(dz.next_exponent())
-    if next is not :at(exponent) or not y.horizon.covers(exponent) { return y }
+    if next is not :at(exponent) or not y.horizon.covers(exponent) {
+      proof found.finishes(curve, self, y, dy.total(), dz.total())
+      return y
+    }
 
     // What's still to be queued has another factor of Dx, so both queues are complete up to here.
     settled = @scale(next).nearer(y.horizon)
-    if dz.pop(settled) is some(weighted) { dy.add(weighted.unweighted(), dx) }
-    if dy.pop(settled) is some(weighted) {
+    if dz.pop(settled) is some(weighted) {
+      proof queue_holds_infinitesimals(found.z, x, curve.bent(found.y), weighted, dz.total())
       term = weighted.unweighted()
-      dz.add(term, signed_dx)
+      proof found.finds_slope(curve, x, dy.total(), dz.total(), term)
+      spec found = Found { y: found.y, z: found.z.plus(term.value()) }
+      dy.add(term, dx.known)
+    }
+
+    prove found.is_queued(curve, x, dy.total(), dz.total())
+    if dy.pop(settled) is some(weighted) {
+      proof queue_holds_infinitesimals(found.y, x, found.z, weighted, dy.total())
+      term = weighted.unweighted()
+      proof found.finds_value(curve, x, dy.total(), dz.total(), term)
+      spec (before, given) = (y, term)
+      dz.add(curve.bend(term), dx.known)
       y.append(term)
+      proof keeps_term(before, y, found.y, given)
+      spec found = Found { y: found.y.plus(given.value()), z: found.z }
     }
   }
 }
@@ -117,6 +156,7 @@ fn Number.atan_steps(self) -> Number fails Problem {
 fn Number.weighted(self) -> Number {
   proved require not @is_infinite()
   claim result.comes_from(self) and result.end() == @end()
+  claim result.series() == @series().weighted()
 
   proof starts_with_its_first_term(self)
   varying = if @known.first() is some(first) and first.exponent.is_zero() {
@@ -125,7 +165,13 @@ fn Number.weighted(self) -> Number {
     @known[..]
   }
 
-  Number { ..self, known: varying.map(term => term.weighted()) }
+  known = varying.map(term => term.weighted())
+  proof {
+    weight_all(varying, known)
+    ordinary_part_has_no_weight(@known)
+  }
+
+  Number { ..self, known }
 }
 
 // Undoes D, for an infinitesimal.

@@ -47,3 +47,10 @@ pub proof fn shifts_add(a: Bound, first: Ratio, second: Ratio) {
 
   ratio.plus_associates(a.point(), first, second)
 }
+
+pub proof fn sums_keep_order(a: Bound, b: Bound, later_a: Bound, later_b: Bound) {
+  require a.at_most(later_a), b.at_most(later_b)
+  claim a.plus(b).at_most(later_a.plus(later_b))
+
+  in_common_units([a.point(), b.point(), later_a.point(), later_b.point()])
+}
