@@ -35,7 +35,9 @@ pub fn Number.ln(self) -> Number fails Problem {
     fails :undecided
   } else if @series().start() != :at(Ratio.zero()) {
     succeeds and result.is_bound(Ratio.of(-1, @max_terms()))
-  } else if not @is_near(1) {
+  } else if @is_near(1) {
+    succeeds and result.is_series_of(:ln, self) and result.ends_by(@end())
+  } else {
     fails :irrational
   }
 
@@ -84,7 +86,9 @@ pub fn Number.cos(self) -> Number fails Problem {
 // Returns the tangent of an infinitesimal angle, in radians.
 pub fn Number.tan(self) -> Number fails Problem {
   claim if succeeds { result.comes_from(self) }
-  claim if not @is_near(0) {
+  claim if @is_near(0) {
+    succeeds and result.is_series_of(:tan, self) and result.ends_by(@end())
+  } else {
     fails problem and problem == @refusal(if_infinite: :no_series)
   }
 
@@ -97,7 +101,9 @@ pub fn Number.tan(self) -> Number fails Problem {
 // Returns the angle, in radians, whose tangent is this infinitesimal.
 pub fn Number.atan(self) -> Number fails Problem {
   claim if succeeds { result.comes_from(self) }
-  claim if not @is_near(0) {
+  claim if @is_near(0) {
+    succeeds and result.is_series_of(:atan, self) and result.ends_by(@end())
+  } else {
     fails problem and problem == @refusal(if_infinite: :irrational)
   }
 

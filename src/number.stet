@@ -17,7 +17,7 @@ part taylor_lemmas
 
 import ./fraction { Fraction }
 import ./math/bound { Bound, sums_keep_order }
-import ./math/equations { Function, Solution, has_slope }
+import ./math/equations { Function, Solution, has_reciprocal_slope, has_slope }
 import ./math/ratio { Ratio, in_common_units }
 import ./math/series { Series, regroup }
 import ./origin { Mark, Origin }
@@ -88,11 +88,13 @@ pub fn Number.unknown(exponent: Fraction) -> Number {
 pub fn Number.keeping(self, count: TermCount) -> Number {
   claim result.is_cut_from(@series(), @end())
   claim result.chosen_terms == count and result.origin == @origin
+  claim result.known.size == min(count, @known.size)
 
   var kept = Number.blank(@horizon, count, @origin)
   for at, term in @known {
     // What's kept lacks only the terms to come, until one is dropped.
     invariant kept.is_building(@series(), @end(), sum_of(@known[at..]))
+    invariant kept.known.size == min(count, at) and (at > count or kept.end() == @end())
 
     spec before = kept
     kept.append(term)

@@ -91,9 +91,20 @@ fn Number.curve_series(self, curve: Curve) -> Number fails Problem {
 // This solves Dy = Dx / x.
 fn Number.ln_series(self) -> Number fails Problem {
   proved require @is_near(1)
-  claim if succeeds { result.comes_from(self) }
+  claim succeeds and result.comes_from(self)
+  claim succeeds and result.is_series_of(:ln, self) and result.ends_by(@end())
 
-  @weighted().div(self).unweighted()
+  dx = @weighted()
+  proof weighted_is_infinitesimal(self, dx, 1)
+  dy = dx.div(self)
+  proof {
+    keeps_origin(dy, dx, self)
+    quotient_is_infinitesimal(dx, self, dy)
+  }
+
+  y = dy.unweighted()
+  proof logarithm_is_found(self, dx, dy, y)
+  y
 }
 
 // The functions that take several steps of arithmetic, each of which may drop terms.
@@ -102,23 +113,26 @@ type Composite = tan | atan
 // If terms cancel, those that a step dropped can end a result's knowledge before it has all that it
 // may keep. So this tries again with more, until the result has a term to drop or knows as much as
 // its argument. One of those has to happen, since only the series of an exact 0 has an end.
-fn Number.with_spare_terms(self, function: Composite) -> Number fails Problem {
+fn Number.with_spare_terms(self, composite: Composite) -> Number fails Problem {
   proved require @is_near(0)
-  claim if succeeds { result.comes_from(self) }
+  claim succeeds and result.comes_from(self)
+  claim succeeds and result.is_series_of(composite.function(), self) and result.ends_by(@end())
 
   count = @max_terms()
   var spare = 1
   loop {
     // No number fills the largest count, so that one needs no spare terms.
     x = @keeping(count.saturating_add(spare))
-    proof cut_stays_near(x, self)
-    y = match function {
+    proof cut_stays_near(x, @series(), @end(), 0)
+    y = match composite {
       :tan => x.tan_steps()
       :atan => x.atan_steps()
     }
 
     if y.known.size > count or y.horizon == @horizon {
-      return Number { ..y.keeping(count), chosen_terms: @chosen_terms }
+      kept = Number { ..y.keeping(count), chosen_terms: @chosen_terms }
+      proof cuts_keep_the_series(composite.function(), self, x, y, kept)
+      return kept
     }
 
     spare *= 2
@@ -127,36 +141,50 @@ fn Number.with_spare_terms(self, function: Composite) -> Number fails Problem {
 
 fn Number.tan_steps(self) -> Number fails Problem {
   proved require @is_near(0)
-  claim if succeeds { result.origin == @origin }
+  claim succeeds and result.origin == @origin
+  claim succeeds and result.is_series_of(:tan, self) and result.end().at_most(@end())
 
   (sine, cosine) = (@curve_series(:sin), @curve_series(:cos))
+  proof starts_with_its_first_term(cosine)
   tangent = sine.div(cosine)
-  proof keeps_origin(tangent, sine, cosine)
+  proof {
+    keeps_origin(tangent, sine, cosine)
+    tangent_is_found(self, sine, cosine, tangent)
+  }
+
   tangent
 }
 
 // This solves Dy = Dx / (1 + x²).
 fn Number.atan_steps(self) -> Number fails Problem {
   proved require @is_near(0)
-  claim if succeeds { result.origin == @origin }
+  claim succeeds and result.origin == @origin
+  claim succeeds and result.is_series_of(:atan, self) and result.end().at_most(@end())
 
   (one, square, dx) = (Number(1), @mul(self), @weighted())
   divisor = one.add(square)
+  proof {
+    weighted_is_infinitesimal(self, dx, 0)
+    divisor_is_near_one(self, square, divisor)
+  }
+
   dy = dx.div(divisor)
   proof {
     keeps_origin(square, self, self)
     keeps_origin(divisor, one, square)
     keeps_origin(dy, dx, divisor)
+    quotient_is_infinitesimal(dx, divisor, dy)
   }
 
-  dy.unweighted()
+  y = dy.unweighted()
+  proof arctangent_is_found(self, dx, divisor, dy, y)
+  y
 }
 
 // This is D. It drops the ordinary part, whose exponent is 0.
 fn Number.weighted(self) -> Number {
   proved require not @is_infinite()
-  claim result.comes_from(self) and result.end() == @end()
-  claim result.series() == @series().weighted()
+  claim result.comes_from(self) and is_weighted(result, self)
 
   proof starts_with_its_first_term(self)
   varying = if @known.first() is some(first) and first.exponent.is_zero() {
@@ -176,16 +204,16 @@ fn Number.weighted(self) -> Number {
 
 // Undoes D, for an infinitesimal.
 fn Number.unweighted(self) -> Number fails Problem {
-  claim if succeeds { result.comes_from(self) and result.end() == @end() }
+  proved require @is_near(0)
+  claim succeeds and result.comes_from(self) and result.known.size == @known.size
+  claim succeeds and result.is_near(0) and is_weighted(self, result)
 
-  Number { ..self, known: @known.map(term => term.unweighted()) }
-}
+  proof starts_with_its_first_term(self)
+  y = Number { ..self, known: @known.map(term => term.unweighted()) }
+  proof {
+    weight_all(y.known, @known)
+    starts_with_its_first_term(y)
+  }
 
-proof fn cut_stays_near(cut: Number, a: Number) {
-  require a.is_near(0), cut.is_cut_from(a.series(), a.end())
-  claim cut.is_near(0)
-
-  cut_describes(cut, a.series(), a.end(), a.series())
-  starts_with_its_first_term(cut)
-  series.agreeing_starts(cut.series(), a.series(), cut.end())
+  y
 }

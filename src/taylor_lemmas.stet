@@ -28,6 +28,18 @@ spec fn Curve.function(self) -> Function {
   }
 }
 
+spec fn Composite.function(self) -> Function {
+  match self {
+    :tan => :tan
+    :atan => :atan
+  }
+}
+
+// Whether the first number is D of the second.
+spec fn is_weighted(dx: Number, x: Number) -> Bool {
+  dx.series() == x.series().weighted() and dx.end() == x.end()
+}
+
 // The second derivative, where the function is y.
 spec fn Curve.bent(self, y: Series) -> Series {
   if @is_wave { y.neg() } else { y }
@@ -286,5 +298,198 @@ proof fn ordinary_part_has_no_weight(terms: [Term]) {
     prove sum_of(terms) == first.value().plus(sum_of(terms[1..]))
     series.weighted_sum(first.value(), sum_of(terms[1..]))
     series.weighted_term(first.coefficient.value(), first.exponent.value())
+  }
+}
+
+proof fn cut_stays_near(cut: Number, exact: Series, limit: Bound, value: Int) {
+  require exact.is_near(value), limit.covers(Ratio.zero()), cut.is_cut_from(exact, limit)
+  claim cut.is_near(value)
+
+  cut_describes(cut, exact, limit, exact)
+  starts_with_its_first_term(cut)
+  series.agreeing_starts(cut.series(), exact, cut.end())
+}
+
+proof fn weighted_is_infinitesimal(a: Number, dx: Number, value: Int) {
+  require a.is_near(value), is_weighted(dx, a)
+  claim dx.is_near(0) and (value == 0 or not a.known.is_empty())
+
+  series.start_of_weighted(a.series())
+  starts_with_its_first_term(a)
+}
+
+// What `div` claims of a quotient, if the divisor is near 1.
+spec fn is_quotient(quotient: Number, a: Number, b: Number) -> Bool {
+  quotient.stops_at(
+    a.series().minus(quotient.series().times(b.series())).start(),
+    a.end().nearer(b.end().plus(a.start())),
+  )
+}
+
+proof fn quotient_is_infinitesimal(a: Number, b: Number, quotient: Number) {
+  require a.is_near(0), b.is_near(1), is_quotient(quotient, a, b)
+  claim quotient.is_near(0) and b.end().at_most(b.end().plus(a.start()))
+
+  product = quotient.series().times(b.series())
+  prove a.start().covers(Ratio.zero()) and b.series().start() == :at(Ratio.zero())
+  sums_keep_order(b.end(), :at(Ratio.zero()), b.end(), a.start())
+  starts_with_its_first_term(quotient)
+  series.start_of_product(quotient.series(), b.series())
+  series.agreeing_starts(a.series(), product, quotient.end())
+}
+
+// The operands only have to be right as far as the bound.
+proof fn quotient_agrees(
+  a: Number,
+  b: Number,
+  quotient: Number,
+  x: Series,
+  y: Series,
+  truth: Series,
+  bound: Bound,
+) {
+  require b.is_near(1), is_quotient(quotient, a, b), x.agrees_with(truth.times(y), bound)
+  require a.series().agrees_with(x, a.end().nearer(bound))
+  require b.series().agrees_with(y, b.end().nearer(bound))
+  require Bound.at(Ratio.zero()).at_most(quotient.series().start()), y.is_near(1)
+  claim quotient.series().agrees_with(truth, quotient.end().nearer(bound))
+
+  (q, reach) = (quotient.series(), quotient.end().nearer(bound))
+  dividend = if a.end().at_most(bound) { x } else { a.series() }
+  divisor = if b.end().at_most(bound) { y } else { b.series() }
+  starts_with_its_first_term(b)
+  prove b.start() == :at(Ratio.zero()) and y.start() == :at(Ratio.zero())
+  quotient_multiplies_back(a, b, dividend, divisor, quotient)
+  prove q.times(divisor).agrees_with(q.times(y), reach) by {
+    prove divisor.agrees_with(y, bound)
+    series.times_difference(q, divisor, y)
+    series.product_starts_after(q, :at(Ratio.zero()), divisor.minus(y), bound)
+  }
+
+  series.agreement_chains(x, dividend, q.times(divisor), reach)
+  series.agreement_chains(x, q.times(divisor), q.times(y), reach)
+  series.factor_cancels(q, truth, y, x, reach)
+}
+
+// The step that ln and atan share, where y comes from Dy = Dx / b.
+proof fn reciprocal_slope_agrees(
+  a: Number,
+  dx: Number,
+  b: Number,
+  dy: Number,
+  y: Number,
+  truth: Solution,
+  divisor: Series,
+) {
+  require is_weighted(dx, a), b.is_near(1), is_quotient(dy, dx, b), dy.is_near(0)
+  require is_weighted(dy, y), y.is_near(0), a.describes(truth.x), b.describes(divisor)
+  require truth.y.is_near(0), has_reciprocal_slope(truth.y, truth.x, divisor, truth.bound)
+  claim y.agrees_with(truth)
+
+  prove dx.describes(truth.x.weighted()) by {
+    equations.weighted_difference(a.series(), truth.x)
+    series.start_of_weighted(a.series().minus(truth.x))
+  }
+
+  prove divisor.is_near(1) by { series.agreeing_starts(b.series(), divisor, b.end()) }
+
+  quotient_agrees(dx, b, dy, truth.x.weighted(), divisor, truth.y.weighted(), truth.bound)
+  equations.slopes_decide(y.series(), truth.y, 0)
+}
+
+proof fn logarithm_is_found(a: Number, dx: Number, dy: Number, y: Number) {
+  require a.is_near(1), is_weighted(dx, a), is_quotient(dy, dx, a), dy.is_near(0)
+  require is_weighted(dy, y), y.is_near(0)
+  claim y.is_series_of(:ln, a)
+
+  prove every truth: Solution {
+    if a.describes(truth.x) and truth.solves(:ln) { y.agrees_with(truth) }
+  } by {
+    reciprocal_slope_agrees(a, dx, a, dy, y, truth, truth.x)
+  }
+}
+
+// Whether b is 1 + a², for every true value of a.
+spec fn is_one_plus_square(b: Number, a: Number) -> Bool {
+  every x: Series {
+    if a.describes(x) { b.describes(Series.one().plus(x.times(x))) }
+  }
+}
+
+proof fn divisor_is_near_one(a: Number, square: Number, b: Number) {
+  spec (u, limit) = (a.series(), a.end().plus(a.start()))
+
+  require a.is_near(0), square.is_cut_from(u.times(u), limit)
+  require b.is_cut_from(Series.one().plus(square.series()), square.end())
+
+  claim b.is_near(1) and not b.known.is_empty() and is_one_plus_square(b, a)
+
+  prove a.start().covers(Ratio.zero())
+  sums_keep_order(a.end(), :at(Ratio.zero()), a.end(), a.start())
+  series.infinitesimal_factor(u, Ratio.zero(), u)
+  cut_stays_near(square, u.times(u), limit, 0)
+  cut_stays_near(b, Series.one().plus(square.series()), square.end(), 1)
+  starts_with_its_first_term(b)
+  prove every x: Series {
+    if a.describes(x) { b.describes(Series.one().plus(x.times(x))) }
+  } by {
+    products_agree(a, a, x, x)
+    cut_describes(square, u.times(u), limit, x.times(x))
+    cut_describes(
+      b,
+      Series.one().plus(square.series()),
+      square.end(),
+      Series.one().plus(x.times(x)),
+    )
+  }
+}
+
+proof fn arctangent_is_found(a: Number, dx: Number, b: Number, dy: Number, y: Number) {
+  require is_weighted(dx, a), b.is_near(1), is_one_plus_square(b, a), is_quotient(dy, dx, b)
+  require dy.is_near(0), is_weighted(dy, y), y.is_near(0)
+  claim y.is_series_of(:atan, a)
+
+  prove every truth: Solution {
+    if a.describes(truth.x) and truth.solves(:atan) { y.agrees_with(truth) }
+  } by {
+    reciprocal_slope_agrees(a, dx, b, dy, y, truth, Series.one().plus(truth.x.times(truth.x)))
+  }
+}
+
+proof fn Number.agrees_with_each(self, function: Function, argument: Number, truth: Solution) {
+  require @is_series_of(function, argument), argument.describes(truth.x), truth.solves(function)
+  claim @agrees_with(truth)
+}
+
+proof fn tangent_is_found(a: Number, sine: Number, cosine: Number, y: Number) {
+  require sine.is_near(0),
+    sine.is_series_of(:sin, a),
+    cosine.is_near(1),
+    cosine.is_series_of(:cos, a)
+  require is_quotient(y, sine, cosine)
+  claim y.is_series_of(:tan, a)
+
+  quotient_is_infinitesimal(sine, cosine, y)
+  prove every truth: Solution {
+    if a.describes(truth.x) and truth.solves(:tan) { y.agrees_with(truth) }
+  } by {
+    sine.agrees_with_each(:sin, a, Solution { ..truth, y: truth.sine })
+    cosine.agrees_with_each(:cos, a, Solution { ..truth, y: truth.cosine })
+    quotient_agrees(sine, cosine, y, truth.sine, truth.cosine, truth.y, truth.bound)
+  }
+}
+
+// x and `kept` are a and y with other counts of terms.
+proof fn cuts_keep_the_series(function: Function, a: Number, x: Number, y: Number, kept: Number) {
+  require x.is_cut_from(a.series(), a.end()), y.is_series_of(function, x)
+  require kept.is_cut_from(y.series(), y.end())
+  claim kept.is_series_of(function, a)
+
+  prove every truth: Solution {
+    if a.describes(truth.x) and truth.solves(function) { kept.agrees_with(truth) }
+  } by {
+    cut_describes(x, a.series(), a.end(), truth.x)
+    y.agrees_with_each(function, x, truth)
+    series.agreement_chains(kept.series(), y.series(), truth.y, kept.end().nearer(truth.bound))
   }
 }

@@ -8,7 +8,7 @@ import ./bound { Bound }
 import ./ratio { Ratio, in_common_units }
 import ./series { Series, regroup }
 
-pub spec type Function = exp | sin | cos
+pub spec type Function = exp | ln | sin | cos | tan | atan
 
 // A true argument x, and a series y that may be a function of it as far as the bound. The sine and
 // the cosine define each other, so both are given.
@@ -21,14 +21,22 @@ pub spec fn Solution.solves(self, function: Function) -> Bool {
     and has_slope(@cosine, @x, @sine.neg(), @bound)
   match function {
     :exp => @y.is_near(1) and has_slope(@y, @x, @y, @bound)
+    :ln => @y.is_near(0) and has_reciprocal_slope(@y, @x, @x, @bound)
     :sin => has_waves and @y == @sine
     :cos => has_waves and @y == @cosine
+    :tan => has_waves and @sine.agrees_with(@y.times(@cosine), @bound)
+    :atan => @y.is_near(0) and has_reciprocal_slope(@y, @x, Series.one().plus(@x.times(@x)), @bound)
   }
 }
 
 // Whether dy/dx is the slope, as far as the bound.
 pub spec fn has_slope(y: Series, x: Series, slope: Series, bound: Bound) -> Bool {
   y.weighted().agrees_with(slope.times(x.weighted()), bound)
+}
+
+// Whether dy/dx is 1 over the divisor, as far as the bound.
+pub spec fn has_reciprocal_slope(y: Series, x: Series, divisor: Series, bound: Bound) -> Bool {
+  x.weighted().agrees_with(y.weighted().times(divisor), bound)
 }
 
 pub proof fn weighted_difference(a: Series, b: Series) {
