@@ -191,6 +191,7 @@ fn Number.append(edit self, take term: Term) {
 
   claim @known == if is_due and has_room { old @known + [old term] } else { old @known }
   claim @horizon == if is_due and not has_room { :at((old term).exponent) } else { old @horizon }
+  claim @origin == old @origin
   claim @follows(old self, term) by { split_last(old @known, term) }
 
   if @known.last() is some(last) and last.exponent.compare(term.exponent) >= 0 {
