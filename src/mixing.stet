@@ -43,7 +43,4 @@ proof fn keeps_origin(joint: Number, a: Number, b: Number) {
   require stems_from(joint.origin, a, b)
   require a.origin == b.origin or (a.origin == Origin {} and a.is_a_fraction())
   claim joint.origin == b.origin
-
-  prove joint.origin.role(:first) == b.origin.role(:first)
-  prove joint.origin.role(:second) == b.origin.role(:second)
 }

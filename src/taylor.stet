@@ -55,7 +55,8 @@ fn Number.curve_series(self, curve: Curve) -> Number fails Problem {
   }
 
   loop {
-    invariant y.comes_from(self) and y.has_kept(found.y, curve, self)
+    invariant y.chosen_terms == @chosen_terms and y.origin == @origin
+    invariant y.has_kept(found.y, curve, self)
     invariant found.is_queued(curve, x, dy.total(), dz.total())
 
     next = dy.next_exponent().nearer(dz.next_exponent())
@@ -97,11 +98,7 @@ fn Number.ln_series(self) -> Number fails Problem {
   dx = @weighted()
   proof weighted_is_infinitesimal(self, dx, 1)
   dy = dx.div(self)
-  proof {
-    keeps_origin(dy, dx, self)
-    quotient_is_infinitesimal(dx, self, dy)
-  }
-
+  proof quotient_is_infinitesimal(dx, self, dy)
   y = dy.unweighted()
   proof logarithm_is_found(self, dx, dy, y)
   y
@@ -147,11 +144,7 @@ fn Number.tan_steps(self) -> Number fails Problem {
   (sine, cosine) = (@curve_series(:sin), @curve_series(:cos))
   proof starts_with_its_first_term(cosine)
   tangent = sine.div(cosine)
-  proof {
-    keeps_origin(tangent, sine, cosine)
-    tangent_is_found(self, sine, cosine, tangent)
-  }
-
+  proof tangent_is_found(self, sine, cosine, tangent)
   tangent
 }
 
@@ -170,7 +163,6 @@ fn Number.atan_steps(self) -> Number fails Problem {
 
   dy = dx.div(divisor)
   proof {
-    keeps_origin(square, self, self)
     keeps_origin(divisor, one, square)
     keeps_origin(dy, dx, divisor)
     quotient_is_infinitesimal(dx, divisor, dy)

@@ -76,7 +76,6 @@ proof fn queue_starts(x: Series, value: Term, slope: Series) {
   claim queued(value.value(), x, slope) == slope.times(x.weighted())
 
   series.weighted_term(value.coefficient.value(), Ratio.zero())
-  prove value.value().weighted() == Series.zero() and Series.zero().neg() == Series.zero()
 }
 
 proof fn queue_holds_infinitesimals(
@@ -91,13 +90,8 @@ proof fn queue_holds_infinitesimals(
   require popped.coefficient.p() != 0, rest.start().covers(popped.exponent.value())
   claim Ratio.zero().below(popped.exponent.value())
 
-  series.start_of_weighted(x)
   series.start_of_weighted(y)
-  prove x.start().covers(Ratio.zero())
   series.infinitesimal_factor(slope, Ratio.zero(), x.weighted())
-  prove y.weighted().at(Ratio.zero()) == Ratio.zero()
-  prove y.weighted().start().covers(Ratio.zero())
-  prove queued(y, x, slope).start().covers(Ratio.zero())
 }
 
 proof fn queue_gives(y: Series, x: Series, slope: Series, term: Series, rest: Series) {
@@ -184,8 +178,6 @@ proof fn keeps_term(before: Number, after: Number, found: Series, term: Term) {
 
   prove every e: Ratio {
     if after.end().covers(e) { after.series().at(e) == found.plus(term.value()).at(e) }
-  } by {
-    prove before.series().at(e) == found.at(e)
   }
 }
 
@@ -205,6 +197,7 @@ proof fn Found.finishes(self, curve: Curve, a: Number, y: Number, dy: Series, dz
       :cos => truth.sine.neg()
     }
 
+    // Neither queue has a term left before the bound, so both equations hold that far.
     prove @obeys(curve, a.series(), bound) by {
       queue_is_empty(@y, a.series(), @z, bound)
       queue_is_empty(@z, a.series(), curve.bent(@y), bound)
@@ -217,7 +210,6 @@ proof fn Found.finishes(self, curve: Curve, a: Number, y: Number, dy: Series, dz
     }
 
     @is_unique(Found { y: truth.y, z: slope }, curve, a, truth.x, bound)
-    series.agreement_chains(y.series(), @y, truth.y, bound)
   }
 }
 
@@ -253,8 +245,6 @@ proof fn Found.is_unique(self, truth: Found, curve: Curve, a: Number, x: Series,
     if curve is :cos {
       sums_keep_order(bound.nearer(a.start()), a.end(), truth.z.start(), x_error)
       sums_keep_order(bound, :at(Ratio.zero()), bound, a.end())
-    } else {
-      sums_keep_order(:at(Ratio.zero()), a.end(), truth.z.start(), x_error)
     }
   }
 
@@ -283,8 +273,6 @@ proof fn weight_all(terms: [Term], weighted: [Term]) {
 
   if not terms.is_empty() {
     weight_all(terms[1..], weighted[1..])
-    prove sum_of(terms) == terms[0].value().plus(sum_of(terms[1..]))
-    prove sum_of(weighted) == weighted[0].value().plus(sum_of(weighted[1..]))
     series.weighted_sum(terms[0].value(), sum_of(terms[1..]))
   }
 }
@@ -295,7 +283,6 @@ proof fn ordinary_part_has_no_weight(terms: [Term]) {
   }
 
   if terms.first() is some(first) {
-    prove sum_of(terms) == first.value().plus(sum_of(terms[1..]))
     series.weighted_sum(first.value(), sum_of(terms[1..]))
     series.weighted_term(first.coefficient.value(), first.exponent.value())
   }
@@ -307,7 +294,6 @@ proof fn cut_stays_near(cut: Number, exact: Series, limit: Bound, value: Int) {
 
   cut_describes(cut, exact, limit, exact)
   starts_with_its_first_term(cut)
-  series.agreeing_starts(cut.series(), exact, cut.end())
 }
 
 proof fn weighted_is_infinitesimal(a: Number, dx: Number, value: Int) {
@@ -315,7 +301,6 @@ proof fn weighted_is_infinitesimal(a: Number, dx: Number, value: Int) {
   claim dx.is_near(0) and (value == 0 or not a.known.is_empty())
 
   series.start_of_weighted(a.series())
-  starts_with_its_first_term(a)
 }
 
 // What `div` claims of a quotient, if the divisor is near 1.
@@ -330,12 +315,9 @@ proof fn quotient_is_infinitesimal(a: Number, b: Number, quotient: Number) {
   require a.is_near(0), b.is_near(1), is_quotient(quotient, a, b)
   claim quotient.is_near(0) and b.end().at_most(b.end().plus(a.start()))
 
-  product = quotient.series().times(b.series())
-  prove a.start().covers(Ratio.zero()) and b.series().start() == :at(Ratio.zero())
   sums_keep_order(b.end(), :at(Ratio.zero()), b.end(), a.start())
   starts_with_its_first_term(quotient)
   series.start_of_product(quotient.series(), b.series())
-  series.agreeing_starts(a.series(), product, quotient.end())
 }
 
 // The operands only have to be right as far as the bound.
@@ -361,13 +343,11 @@ proof fn quotient_agrees(
   prove b.start() == :at(Ratio.zero()) and y.start() == :at(Ratio.zero())
   quotient_multiplies_back(a, b, dividend, divisor, quotient)
   prove q.times(divisor).agrees_with(q.times(y), reach) by {
-    prove divisor.agrees_with(y, bound)
     series.times_difference(q, divisor, y)
     series.product_starts_after(q, :at(Ratio.zero()), divisor.minus(y), bound)
   }
 
   series.agreement_chains(x, dividend, q.times(divisor), reach)
-  series.agreement_chains(x, q.times(divisor), q.times(y), reach)
   series.factor_cancels(q, truth, y, x, reach)
 }
 
@@ -424,7 +404,6 @@ proof fn divisor_is_near_one(a: Number, square: Number, b: Number) {
 
   claim b.is_near(1) and not b.known.is_empty() and is_one_plus_square(b, a)
 
-  prove a.start().covers(Ratio.zero())
   sums_keep_order(a.end(), :at(Ratio.zero()), a.end(), a.start())
   series.infinitesimal_factor(u, Ratio.zero(), u)
   cut_stays_near(square, u.times(u), limit, 0)
@@ -489,7 +468,6 @@ proof fn cuts_keep_the_series(function: Function, a: Number, x: Number, y: Numbe
     if a.describes(truth.x) and truth.solves(function) { kept.agrees_with(truth) }
   } by {
     cut_describes(x, a.series(), a.end(), truth.x)
-    y.agrees_with_each(function, x, truth)
     series.agreement_chains(kept.series(), y.series(), truth.y, kept.end().nearer(truth.bound))
   }
 }

@@ -57,10 +57,6 @@ pub proof fn slopes_decide(a: Series, b: Series, value: Int) {
   weighted_difference(a, b)
   series.start_of_weighted(difference)
   prove difference.at(Ratio.zero()) == Ratio.zero()
-  prove difference.weighted().leading()
-    == difference.weighted().at(difference.weighted().start().point())
-  prove difference.weighted().at(difference.start().point())
-    == difference.start().point().times(difference.leading())
 }
 
 // Two solutions can only differ where their slopes or their arguments have come to.
@@ -100,7 +96,6 @@ pub proof fn error_follows_slope(
 
   prove true_slope.times(dx).agrees_with(true_slope.times(true_dx), reach) by {
     weighted_difference(x, true_x)
-    series.start_of_weighted(x.minus(true_x))
     series.times_difference(true_slope, dx, true_dx)
     series.product_starts_after(
       true_slope,
@@ -121,11 +116,7 @@ pub proof fn starts_after_its_argument(y: Series, x: Series, slope: Series, boun
   require y.is_near(0), Bound.at(Ratio.zero()).at_most(slope.start()), has_slope(y, x, slope, bound)
   claim bound.nearer(x.start()).at_most(y.start())
 
-  series.start_of_weighted(x)
   series.product_starts_after(slope, :at(Ratio.zero()), x.weighted(), x.start())
-  series.agreeing_starts(y.weighted(), slope.times(x.weighted()), bound)
-  slopes_decide(y, Series.zero(), 0)
-  prove Series.zero().weighted() == Series.zero() and Series.zero().neg() == Series.zero()
 }
 
 pub proof fn negated_slope(y: Series, x: Series, slope: Series, bound: Bound) {
@@ -133,7 +124,6 @@ pub proof fn negated_slope(y: Series, x: Series, slope: Series, bound: Bound) {
   claim has_slope(y.neg(), x, slope.neg(), bound)
 
   weighted_difference(Series.zero(), y)
-  prove Series.zero().weighted() == Series.zero()
   series.times_neg(x.weighted(), slope)
   series.minus_sum(Series.zero(), y.weighted(), slope.times(x.weighted()).neg())
 }
