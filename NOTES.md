@@ -12,7 +12,8 @@ None.
    my function only calculates, with the package's own operations and limits, its limit is right
    whatever its constants are.
 5. Arithmetic keeps as many leading terms as I chose, and never drops one without recording it.
-6. What has no exact answer, such as a division by zero, is refused and never guessed.
+6. What has no exact answer, such as a division by zero, is refused and never guessed. A bound isn't
+   a guess, since it shows no terms.
 7. A limit whose constants are all ordinary is never refused as `:not_ordinary`. A number that my
    function saved from one call for a later one isn't covered, and may be refused.
 8. Every term that `exp`, `ln`, `sin`, `cos`, `tan` and `atan` show is the true one, and none is

@@ -24,6 +24,9 @@ fn main() {
 
   // At x = 1, (x³ - 1) / (x - 1) would be zero over zero.
   Console.print("{limit(:near(Fraction(1)), x => x.powi(3).sub(one).div(x.sub(one)))}")  // 3
+
+  // So would sin x / x at x = 0.
+  Console.print("{limit(:near(Fraction(0)), x => x.sin().div(x))}")  // 1
 }
 ```
 
@@ -34,7 +37,7 @@ There's more in demo/main.stet. To build and run it:
 |-|-|
 | Make a number | `Number(3)`, `Number(1, 3)`, `Number.from_fraction(f)`, `Number.epsilon()`, `Number.omega()` for 1/ε, `Number.term(coefficient, exponent)`, `Number.unknown(exponent)` for O(ε^exponent) |
 | State a strict bound | `Number.just_above(f)`, `Number.just_below(f)` |
-| Calculate | `add`, `sub`, `neg`, `mul`, `div`, `powi(n)`, `pow(f)`, `sqrt`, `abs`, `min`, `max` |
+| Calculate | `add`, `sub`, `neg`, `mul`, `div`, `powi(n)`, `pow(f)`, `sqrt`, `abs`, `min`, `max`, `exp`, `ln`, `sin`, `cos`, `tan`, `atan` |
 | Choose how many terms are kept | `keeping(count)`, and `max_terms()` to read it |
 | Compare | `compare` and `sign` return `:less`, `:equal`, `:greater` or `:undecided`. `is_less` returns a Bool, and fails if that's undecided |
 | Read a number | `ordinary_part()`, `coefficient(exponent)`, `terms()`, `unknown_from()`, `is_exact()`, `"{number}"` |
@@ -49,18 +52,49 @@ There's more in demo/main.stet. To build and run it:
   outside. Time and memory run out long before `:too_large`.
 - **`Number(1, 0)` and `Fraction(1, 0)` panic.** If a denominator could be zero, use `div`.
 
-A call with no exact answer fails with a `Problem`:
+A call that has neither an exact answer nor a bound fails with a `Problem`:
 
 | Problem | Example |
 |-|-|
 | `:undecided` | Dividing by O(ε), or the ordinary part of O(1). Keeping more terms may help |
 | `:division_by_zero` | Dividing by an exact 0 |
 | `:infinite` | The ordinary part of 1/ε |
-| `:not_real` | The square root of -ε |
-| `:irrational` | The square root of 2 + ε |
+| `:not_real` | The square root of -ε, or ln 0 |
+| `:irrational` | The square root of 2 + ε, or sin 1 |
+| `:no_series` | exp(1/ε) or tan(1/ε), which can't be written in powers of ε |
 | `:too_large` | 2 to a power above 2^56 |
 | `:sides_differ` | The limit of 1/x near 0 |
 | `:not_ordinary` | The limit of x + ε near 0 |
+
+## Exponentials, logarithms and trigonometry
+Angles are in radians. Each of `exp`, `ln`, `sin`, `cos`, `tan` and `atan` has a *centre*, which is 1
+for `ln` and 0 for the others. If the argument's ordinary part is the centre, the result is the Taylor
+series, with as many terms as the argument keeps. It's exact only at the centre itself.
+
+```stet
+Console.print("{Number.epsilon().keeping(3).sin()}")  // ε - (1/6)ε^3 + (1/120)ε^5 + O(ε^7)
+```
+
+Any other ordinary part is refused, as is `atan` of an infinitely large number, since the result
+would need a coefficient such as e or π/2. These have no series, but their size is enough for many
+limits. Each gives a *bound*, which is a number with no known terms, so its sign is undecided. Here n
+is the argument's count of terms.
+
+| Call | Argument | Bound |
+|-|-|-|
+| `sin`, `cos` | Infinitely large, or with an ordinary part that's undecided | O(1) |
+| `exp` | Negative and infinitely large | O(ε^n) |
+| `ln` | Positive, and infinitely small or infinitely large | O(ε^(-1/n)) |
+
+```stet
+Console.print("{limit(:above(Fraction(0)), x => x.mul(x.ln()))}")  // 0
+Console.print("{limit(:infinity, x => x.mul(x.neg().exp()))}")  // 0
+```
+
+- **A bound can leave a limit undecided, however many terms are kept.** That happens to ln x at 0,
+  though it tends to -∞. Other limits only need a tighter bound: x²⁰ × exp(-x) at infinity takes a
+  `max_terms` of 21.
+- **Write x/eˣ at infinity as x × exp(-x),** since eˣ itself fails with `:no_series` there.
 
 ## A limit's constants
 `limit` moves its argument by ε, so a constant that held an ε would move along with it.
@@ -113,6 +147,16 @@ finite sum of terms in place of its `O`.
 - A number's terms are in order, not zero, before the point where knowledge ends, and no more than
   its count.
 
+**Exponentials, logarithms and trigonometry** (the claims in src/elementary.stet)
+- An argument whose ordinary part is the centre is never refused. Every term of the result is the true
+  one, and none is missing before knowledge ends, for every true value of the argument. These series
+  have no end, so each is judged against any series that has the right value at the centre and obeys
+  the function's differential equation. The tangent is judged as the sine over the cosine.
+- The result's knowledge ends where the argument's does, or for `cos` that plus the exponent at which
+  the argument starts. It ends sooner only if the result has all the terms that it may keep.
+- Every other argument gets the bound in the table above, or the refusal that NOTES.md lists. Every
+  result has its argument's count of terms.
+
 **Order and ordinary parts** (proved.stet and src/answers.stet)
 - ε is above zero and below every positive fraction, and 1/ε is above every fraction.
 - An answer of less, equal or greater is right for all true values, where the largest term in which
@@ -121,7 +165,7 @@ finite sum of terms in place of its `O`.
   undecided exactly when all the known terms cancel and either number isn't exact.
 - The order is transitive and antisymmetric, and on fractions it's the usual one.
 
-**Bounds and limits** (src/sums.stet, src/limits.stet and src/mixing.stet)
+**Strict bounds and limits** (src/sums.stet, src/limits.stet and src/mixing.stet)
 - `just_above(f)` is exactly f + ε, and `just_below(f)` is f - ε. Those, or ±1/ε, are where a limit
   evaluates its function, before they're cut to `max_terms`.
 - A limit that's read from the function's value is right for every true value of it. The reading is
@@ -145,7 +189,14 @@ accepted.
 ## What's only tested
 - That a call ends, and doesn't panic. Tests run the arithmetic on generated numbers, beside a slow
   model (tests/model.tests), and test/large.stet tries long series and huge coefficients.
-  test/speed.stet limits the time that long fractions and roots of high degree take.
+  test/speed.stet limits the time that long fractions, roots of high degree and 200 terms of each
+  Taylor series take.
+- That the series of `exp`, `ln`, `sin`, `cos`, `tan` and `atan` have the textbook coefficients, that a
+  full one ends just at the first term that it drops, and that it's exact only at the centre.
+  tests/taylor_model.tests adds up each Taylor series power by power.
+- That a bound holds of the real function, and that a limit which rests on one is right. Such a
+  function isn't a finite sum of terms, so no proof here speaks of it. tests/elementary_limits.tests
+  judges those limits by what calculus says.
 - That a root of a fraction is found whenever there is one, and the reason given when a power is
   refused.
 - That fractions are in lowest terms. Their `==` relies on that, and so does telling an even root
