@@ -1,7 +1,11 @@
 # Notes
 
 ## Open questions about the spec
-None.
+1. Should the floor or ceiling of an infinitely large number be exact? It isn't: floor(1/ε) is
+   `ε^-1 + O(1)`. An exact 1/ε would give x - floor(x) the limit 0 at infinity, where it has none,
+   against rules 4 and 9. The price is that such a floor is undecided against its argument.
+2. Should rounding fail when the known terms don't settle it, as for 5 + O(ε), whose floor is 4 or 5?
+   It gives the bound O(1) instead, since the ticket says that each call gives a number.
 
 ## Rules that must always hold
 1. The infinitesimal is above zero, and below every positive fraction.
@@ -20,6 +24,9 @@ None.
    missing before knowledge ends, whatever the argument's unknown terms are.
 9. A bound is never tighter than the truth, and never taken for an exact number. So a limit that I'm
    given is that of the real function, and where that has no limit I'm given none.
+10. The floor of a number is never above it, and the ceiling is never below it. Neither is as much as
+    1 away from it. Where a result isn't exact, that holds of the value that it stands for.
+11. The ceiling of x is always the negative of the floor of -x.
 
 ## Other rules
 - A number carries its count of terms, and passes it on to whatever is computed from it. If two
@@ -43,6 +50,12 @@ None.
      one.
   4. `:irrational`, for any other ordinary part, and for `atan` of an infinitely large number.
 - A bound that was computed from a limit's argument counts as computed from it.
+- `floor` and `ceil` never fail, and their result has the argument's count of terms. It's an exact
+  whole number if the argument is finite and its known terms settle which one. Otherwise it has just
+  the argument's infinitely large terms, and its knowledge ends at ε^0, or where the argument's does if
+  that's sooner.
+- A floor or a ceiling that was computed from a limit's argument counts as computed from it, even if
+  it's exact.
 - Anything to the power 0 is exactly 1, even 0 or a number with no known terms.
 - An even root is the positive one, and an odd root of a negative number is negative.
 - An exact 0 times any number is an exact 0.
