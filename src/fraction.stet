@@ -143,6 +143,11 @@ pub fn Fraction.abs(self) -> Fraction {
   if @sign() < 0 { @neg() } else { self }
 }
 
+// Returns the greatest whole number that isn't above this fraction.
+internal fn Fraction.floor(self) -> Fraction {
+  Fraction { top: @top.floor_div(@bottom), bottom: :small(1) }
+}
+
 pub fn Fraction.add(self, other: Fraction) -> Fraction {
   claim result.is_ratio(@p() * other.q() + other.p() * @q(), @q() * other.q())
   claim result.value() == @value().plus(other.value()) by {

@@ -10,6 +10,7 @@ part order
 part power_lemmas
 part powers
 part products
+part rounding
 part sharpness
 part sums
 part taylor

@@ -79,6 +79,16 @@ pub fn Whole.gcd(self, other: Whole) -> Whole {
   Whole.from_integer(@integer().magnitude.gcd(other.integer().magnitude).to_integer())
 }
 
+// Divides by a positive number, and rounds down.
+pub fn Whole.floor_div(self, divisor: Whole) -> Whole {
+  proved require divisor.value() > 0
+
+  if self is :small(a) and divisor is :small(b) { return :small(a.floor_div(b)) }
+
+  division = @integer().div_rem_floor(divisor.integer()) else panic("the divisor is positive")
+  Whole.from_integer(division.quotient)
+}
+
 // Divides by a number that's known to be a factor.
 pub fn Whole.exact_quotient(self, factor: Whole) -> Whole {
   claim result.value() * factor.value() == @value()

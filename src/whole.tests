@@ -13,4 +13,7 @@ test "arithmetic agrees with big's, and has one form for each value" {
   expect a.mul(b) == Whole.from_integer(x.mul(y))
   expect a.gcd(b) == Whole.from_integer(x.magnitude.gcd(y.magnitude).to_integer())
   if not y.is_zero() { expect a.mul(b).exact_quotient(b) == a }
+  if y.sign() > 0 and x.div_rem_floor(y) is some(division) {
+    expect a.floor_div(b) == Whole.from_integer(division.quotient)
+  }
 }

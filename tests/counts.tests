@@ -42,6 +42,7 @@ test "a result of one operand has that operand's count" {
   a = with_count(of_each_kind(), count)
   expect chosen_count(a.neg()) == count
   expect chosen_count(a.neg().abs()) == count
+  expect chosen_count(a.floor()) == count and chosen_count(a.ceil()) == count
   expect chosen_count(a.powi(each(0, 1, 2))) == count
   expect chosen_count(a.pow(Fraction(1, 3))) == count
   if not a.terms().is_empty() { expect chosen_count(a.powi(-1)) == count }
