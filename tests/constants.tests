@@ -79,7 +79,17 @@ test "each call of two operands is refused, in either order, even if its result 
 }
 
 test "no call of one operand hides where its operand came from" {
-  call = each(Unary.neg, :abs, :sqrt, :powi(0), :powi(3), :pow(Fraction(1, 3)), :keeping(1))
+  call = each(
+    Unary.neg,
+    :abs,
+    :floor,
+    :ceil,
+    :sqrt,
+    :powi(0),
+    :powi(3),
+    :pow(Fraction(1, 3)),
+    :keeping(1),
+  )
   expect limit(above_zero, x => call.apply(x.div(epsilon))) fails :not_ordinary
   expect limit(above_zero, x => call.apply(x.sub(epsilon))) fails :not_ordinary
   expect limit(above_zero, x => call.apply(x.sub(x)).add(epsilon).sub(epsilon)) fails :not_ordinary
@@ -111,6 +121,20 @@ test "a bound counts as computed from the argument only if it was" {
   expect limit(above_zero, x => x.mul(call.apply(sign.div(x)))) == :finite(Fraction(0))
   expect limit(above_zero, x => x.mul(call.apply(sign.div(epsilon)))) fails :not_ordinary
   expect limit(above_zero, x => x.mul(call.apply(sign.div(x.add(epsilon))))) fails :not_ordinary
+}
+
+test "a floor or a ceiling counts as computed from the argument only if it was" {
+  call = each(Unary.floor, :ceil)
+  one = Number(1)
+  expect limit(above_zero, x => x.mul(call.apply(one.div(x)))) == :finite(Fraction(1))
+  expect limit(above_zero, x => x.mul(call.apply(one.div(epsilon)))) fails :not_ordinary
+  expect limit(above_zero, x => x.mul(call.apply(one.div(x.add(epsilon))))) fails :not_ordinary
+}
+
+test "a constant is ordinary once it's rounded to a whole number" {
+  below_five = Number.just_below(Fraction(5))
+  expect limit(:near(Fraction(2)), x => x.mul(below_five.floor())) == :finite(Fraction(8))
+  expect "{from_above(x => from_above(y => y.add(x.ceil())))}" == "1"
 }
 
 test "min and max come from both operands, whichever they return" {

@@ -4,7 +4,7 @@ import infinitesimal { Approach, Fraction, Limit, Number, Problem, TermCount, li
 import random { Rng }
 import ./helpers { polynomial, unknown }
 
-pub type Unary = neg | abs | sqrt | powi(Int) | pow(Fraction) | keeping(TermCount)
+pub type Unary = neg | abs | floor | ceil | sqrt | powi(Int) | pow(Fraction) | keeping(TermCount)
 pub type Elementary = exp | ln | sin | cos | tan | atan
 pub type Binary = add | sub | mul | div | min | max
 
@@ -20,6 +20,8 @@ pub fn Unary.apply(self, a: Number) -> Number fails Problem {
   match self {
     :neg => a.neg()
     :abs => a.abs()
+    :floor => a.floor()
+    :ceil => a.ceil()
     :sqrt => a.sqrt()
     :powi(exponent) => a.powi(exponent)
     :pow(exponent) => a.pow(exponent)
@@ -123,6 +125,8 @@ fn draw_unary(edit rng: Rng) -> Unary {
   pick(edit rng, [
     Unary.neg,
     :abs,
+    :floor,
+    :ceil,
     :sqrt,
     :powi(0),
     :powi(2),
