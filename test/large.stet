@@ -14,6 +14,12 @@ fn main() {
   dense = Number(1).sub(epsilon).sub(epsilon.powi(2))
   confirm(Number(1).keeping(20_000).div(dense).mul(dense), "1 + O(ε^20000)")
 
+  // Rounding drops all but one of 20,000 terms, or keeps them all if they're infinitely large.
+  geometric = Number(1).keeping(20_000).div(Number(1).sub(epsilon))
+  confirm(geometric.ceil(), "2")
+  infinite = geometric.div(epsilon.powi(20_001))
+  confirm(infinite.floor().sub(infinite), "O(ε^-1)")
+
   root = dense.keeping(300).sqrt()
   confirm(root.mul(root), "1 - ε - ε^2 + O(ε^300)")
 

@@ -41,6 +41,20 @@ fn confirm_long_fractions() {
   }
 }
 
+// Each of these has over a million digits.
+fn confirm_rounding() {
+  long = Number(1_001).powi(400_001)
+  confirm_soon(
+    "rounding a long number",
+    () => long.sub(Number.epsilon()).ceil().compare(long) is :equal,
+  )
+  ratio = Number(1_000_001, 1_000).powi(400_001)
+  confirm_soon("rounding a long fraction", () => {
+    floor = ratio.floor()
+    floor.is_less(ratio) and ratio.is_less(floor.add(Number(1)))
+  })
+}
+
 fn confirm_root(root: Number, degree: Int) {
   perfect = root.powi(degree)
   exponent = Fraction(1, degree)
@@ -76,6 +90,7 @@ fn confirm_long_series() {
 
 fn main() {
   confirm_long_fractions()
+  confirm_rounding()
   confirm_roots()
   confirm_long_series()
   confirm_soon("20 years of daily interest", () => {
