@@ -145,6 +145,17 @@ pub fn Fraction.abs(self) -> Fraction {
 
 // Returns the greatest whole number that isn't above this fraction.
 internal fn Fraction.floor(self) -> Fraction {
+  claim result.value() == Ratio.whole(result.p()) by {
+    result.has_value(Ratio.whole(result.p()), result.p(), 1)
+  }
+
+  claim not @value().below(Ratio.whole(result.p()))
+      and @value().below(Ratio.whole(result.p() + 1)) by {
+    @value_has_parts()
+    ratio.operations_by_parts(@value(), @p(), @q(), Ratio.whole(result.p()), result.p(), 1)
+    ratio.operations_by_parts(@value(), @p(), @q(), Ratio.whole(result.p() + 1), result.p() + 1, 1)
+  }
+
   Fraction { top: @top.floor_div(@bottom), bottom: :small(1) }
 }
 

@@ -11,6 +11,7 @@ part power_lemmas
 part powers
 part products
 part rounding
+part rounding_lemmas
 part sharpness
 part sums
 part taylor

@@ -82,6 +82,7 @@ pub fn Whole.gcd(self, other: Whole) -> Whole {
 // Divides by a positive number, and rounds down.
 pub fn Whole.floor_div(self, divisor: Whole) -> Whole {
   proved require divisor.value() > 0
+  claim 0 <= @value() - result.value() * divisor.value() < divisor.value()
 
   if self is :small(a) and divisor is :small(b) { return :small(a.floor_div(b)) }
 

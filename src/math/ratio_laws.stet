@@ -219,6 +219,13 @@ pub proof fn wholes_add(m: Int, n: Int) {
   claim Ratio.whole(m).plus(Ratio.whole(n)) == Ratio.whole(m + n)
 }
 
+pub proof fn wholes_subtract(m: Int, n: Int) {
+  claim Ratio.whole(m).minus(Ratio.whole(n)) == Ratio.whole(m - n)
+
+  wholes_add(m - n, n)
+  in_common_units([Ratio.whole(m - n), Ratio.whole(n)])
+}
+
 pub proof fn doubling(a: Ratio) {
   claim a.times(Ratio.whole(2)) == a.plus(a)
 

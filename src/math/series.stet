@@ -1,7 +1,7 @@
 // Finite sums of powers of ε, for claims. A Series has any number of terms, and knows them all, so
 // it's what the package's results are judged against. None of this is compiled.
 
-part series_laws, series_powers
+part series_laws, series_powers, series_wholes
 
 import ./bound { Bound }
 import ./ratio { Ratio, in_common_units }
