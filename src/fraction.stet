@@ -151,7 +151,6 @@ internal fn Fraction.floor(self) -> Fraction {
 
   claim not @value().below(Ratio.whole(result.p()))
       and @value().below(Ratio.whole(result.p() + 1)) by {
-    @value_has_parts()
     ratio.operations_by_parts(@value(), @p(), @q(), Ratio.whole(result.p()), result.p(), 1)
     ratio.operations_by_parts(@value(), @p(), @q(), Ratio.whole(result.p() + 1), result.p() + 1, 1)
   }

@@ -35,7 +35,6 @@ pub fn Number.ceil(self) -> Number {
   claim every x: Series {
     if @settles_rounding() and @describes(x) { x.is_just_under(result.series()) }
   } by {
-    rounding_mirrors(self, @neg(), @neg().floor(), result)
     prove if @describes(x) { @neg().describes(x.neg()) }
     series.just_under_mirrors(@neg().floor().series(), x.neg())
   }

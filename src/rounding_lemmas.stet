@@ -91,7 +91,6 @@ proof fn order_picks_the_floor(a: Number, whole: Number, n: Int, order: Order) {
     if order is not :undecided and a.describes(x) { floor.is_just_under(x) }
   } by {
     order_holds_of_truth(a, whole, x, Series.whole(n), order)
-    true_value_starts_late(a, x)
     series.order_is_total(x, Series.whole(n))
     series.floor_by_ordinary_part(x, n)
   }
@@ -107,8 +106,6 @@ proof fn rounding_mirrors(a: Number, negated: Number, floor: Number, ceiling: Nu
   require ceiling.series() == floor.series().neg(), ceiling.end() == floor.end()
   claim ceiling.is_rounded_from(a) and negated.settles_rounding() == a.settles_rounding()
 
-  series.negation_keeps_whole(a.series())
-  series.negation_keeps_whole(negated.series())
   series.negation_keeps_whole(floor.series())
   prove negated.settles_rounding() == a.settles_rounding()
 }

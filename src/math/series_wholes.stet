@@ -21,7 +21,6 @@ proof fn ordinary_parts_decide(a: Series, b: Series) {
 
   in_common_units([a.at(Ratio.zero()), b.at(Ratio.zero())])
   prove a.minus(b).at(Ratio.zero()).below(Ratio.zero())
-  prove a.minus(b).start() == :at(Ratio.zero())
   order_is_total(a, b)
 }
 
@@ -36,7 +35,6 @@ pub proof fn floor_by_ordinary_part(x: Series, n: Int) {
   one_more(n)
   one_more(n - 1)
   ordinary_parts_decide(x, Series.whole(n + 1))
-  prove Ratio.whole(n - 1).below(Ratio.whole(n))
   ordinary_parts_decide(Series.whole(n - 1), x)
 }
 
@@ -57,6 +55,8 @@ pub proof fn close_series_agree(low: Series, high: Series) {
   minus_sum(high, low, Series.one())
   if not gap.is_finite() {
     smaller_terms_leave_the_first(gap, Series.one().neg())
+
+    // Adding 1 can't close an infinitely large gap.
     prove high.below(low) == high.below(low.plus(Series.one()))
   } else {
     agreement(high, low, :at(Ratio.zero()))
@@ -66,10 +66,10 @@ pub proof fn close_series_agree(low: Series, high: Series) {
 pub proof fn just_under_mirrors(low: Series, high: Series) {
   claim low.is_just_under(high) == high.neg().is_just_under(low.neg())
 
+  // Both comparisons are of the same differences after the negation.
   one = Series.one()
   regroup(low.neg().minus(high.neg()), high.minus(low), [low, high])
   regroup(low.neg().minus(high.neg().plus(one)), high.minus(low.plus(one)), [low, high, one])
-  prove low.neg().minus(high.neg()) == high.minus(low)
   prove low.neg().minus(high.neg().plus(one)) == high.minus(low.plus(one))
 }
 
