@@ -37,7 +37,7 @@ There's more in demo/main.stet. To build and run it:
 |-|-|
 | Make a number | `Number(3)`, `Number(1, 3)`, `Number.from_fraction(f)`, `Number.epsilon()`, `Number.omega()` for 1/ε, `Number.term(coefficient, exponent)`, `Number.unknown(exponent)` for O(ε^exponent) |
 | State a strict bound | `Number.just_above(f)`, `Number.just_below(f)` |
-| Calculate | `add`, `sub`, `neg`, `mul`, `div`, `powi(n)`, `pow(f)`, `sqrt`, `abs`, `min`, `max`, `exp`, `ln`, `sin`, `cos`, `tan`, `atan` |
+| Calculate | `add`, `sub`, `neg`, `mul`, `div`, `powi(n)`, `pow(f)`, `sqrt`, `abs`, `min`, `max`, `floor`, `ceil`, `exp`, `ln`, `sin`, `cos`, `tan`, `atan` |
 | Choose how many terms are kept | `keeping(count)`, and `max_terms()` to read it |
 | Compare | `compare` and `sign` return `:less`, `:equal`, `:greater` or `:undecided`. `is_less` returns a Bool, and fails if that's undecided |
 | Read a number | `ordinary_part()`, `coefficient(exponent)`, `terms()`, `unknown_from()`, `is_exact()`, `"{number}"` |
@@ -65,6 +65,23 @@ A call that has neither an exact answer nor a bound fails with a `Problem`:
 | `:too_large` | 2 to a power above 2^56 |
 | `:sides_differ` | The limit of 1/x near 0 |
 | `:not_ordinary` | The limit of x + ε near 0 |
+
+## Rounding to a whole number
+`floor` gives the greatest whole number that isn't above its argument, and `ceil` the least that isn't
+below it. Infinitely small parts count, so they give the count under a strict bound:
+
+```stet
+// If n < 5, the most that n can be is 4. If n > 5, the least is 6.
+Console.print("{Number.just_below(Fraction(5)).floor()}")  // 4
+Console.print("{Number.just_above(Fraction(5)).ceil()}")  // 6
+```
+
+Neither call fails. The result keeps its argument's count of terms, and is exact except in two cases:
+- **The known terms don't settle it.** The floor of 5 + O(ε) could be 4 or 5, so it's the bound O(1).
+  Keeping more terms may help. Test `is_exact()` before you use a result as a count.
+- **The argument is infinitely large.** Its infinitely large terms stay, and nothing is known beyond
+  them, so the floor of 1/ε is `ε^-1 + O(1)`. That gives x × floor(1/x) the limit 1 near 0, and leaves
+  x - floor(x) undecided at infinity, where it has no limit.
 
 ## Exponentials, logarithms and trigonometry
 Angles are in radians. Each of `exp`, `ln`, `sin`, `cos`, `tan` and `atan` has a *centre*, which is 1
@@ -157,6 +174,18 @@ finite sum of terms in place of its `O`.
 - Every other argument gets the bound in the table above, or the refusal that NOTES.md lists. Every
   result has its argument's count of terms.
 
+**Rounding** (src/rounding.stet and src/rounding_lemmas.stet)
+- A floor or a ceiling is exact just when its argument is finite, has a known ordinary part, and is
+  either exact or has known terms that don't add up to a whole number. It's then a whole number. For
+  every true value of the argument, the floor isn't above it, the ceiling isn't below it, and neither
+  is as much as 1 away.
+- Any other result has just the argument's known, infinitely large terms, and its knowledge ends at
+  ε^0, or where the argument's does if that's sooner. Its terms are right for every value that's on
+  the proper side of a true value and less than 1 away.
+- No comparison finds a floor above its argument, or a ceiling below it.
+- The ceiling of x has the terms of -floor(-x), and its knowledge ends in the same place. Both calls
+  keep their argument's count of terms.
+
 **Order and ordinary parts** (proved.stet and src/answers.stet)
 - ε is above zero and below every positive fraction, and 1/ε is above every fraction.
 - An answer of less, equal or greater is right for all true values, where the largest term in which
@@ -189,14 +218,16 @@ accepted.
 ## What's only tested
 - That a call ends, and doesn't panic. Tests run the arithmetic on generated numbers, beside a slow
   model (tests/model.tests), and test/large.stet tries long series and huge coefficients.
-  test/speed.stet limits the time that long fractions, roots of high degree and 200 terms of each
-  Taylor series take.
+  test/speed.stet limits the time that long fractions, their floors, roots of high degree and 200
+  terms of each Taylor series take.
 - That the series of `exp`, `ln`, `sin`, `cos`, `tan` and `atan` have the textbook coefficients, that a
   full one ends just at the first term that it drops, and that it's exact only at the centre.
   tests/taylor_model.tests adds up each Taylor series power by power.
 - That a bound holds of the real function, and that a limit which rests on one is right. Such a
   function isn't a finite sum of terms, so no proof here speaks of it. tests/elementary_limits.tests
   judges those limits by what calculus says.
+- That the limit of a step function is that of the real function, and that one which never settles is
+  given none (tests/rounding_limits.tests).
 - That a root of a fraction is found whenever there is one, and the reason given when a power is
   refused.
 - That fractions are in lowest terms. Their `==` relies on that, and so does telling an even root

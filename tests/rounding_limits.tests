@@ -55,7 +55,7 @@ fn without_limit(which: Int, x: Number) -> Number {
   }
 }
 
-test "a function that steps for ever is given no limit" {
+test "a step function that never settles is given no limit" {
   (which, max_terms) = (each(0..=8), each(1, 2, 16))
   approach = each(Approach.infinity, :negative_infinity)
   expect limit(approach, x => without_limit(which, x), max_terms) fails :undecided
