@@ -143,8 +143,10 @@ Catching a failure that such a constant caused is a branch of that kind.
 a number that came from the argument for a later call, as a cache would, since that may be refused.
 
 ## What's proved
-These hold for every call that returns. A *true value* of a number is its known terms, with any
-finite sum of terms in place of its `O`.
+These hold for every call that returns. A *true value* of a number is one that it could stand for:
+its known terms, plus any finite sum of terms from its `O` on. So 1 + 7ε^2 is a true value of
+`1 + O(ε^2)`. The proofs speak only of such finite sums. That a bound or a limit is right for the
+real function, such as sin(1/x), is only tested.
 
 **Arithmetic** (src/exactness.stet, src/sharpness.stet, and the claims on each operation)
 - Every term reported is exact, and none is missing before the point where knowledge ends, for every
@@ -155,12 +157,14 @@ finite sum of terms in place of its `O`.
 - A sum, difference, product, quotient or power ends its knowledge where its operands' unknown terms
   could first reach it. If it runs out of room before that, it has all the terms that it may keep,
   and its knowledge ends at the first that it drops.
-- A sum, product or quotient with room to spare knows as much as any right answer could. So does a
-  power of a number that has a known term.
+- A sum, product or quotient with fewer terms than it may keep knows as much as any right answer
+  could. So does a power of a number that has a known term. This takes two operands' unknown terms to
+  be unrelated, even in x/x.
 - Those results, and a negation, have the count of terms that an operand chose, or the larger of two.
-- A division is refused exactly when the divisor has no known term. A power of a number that has one
-  is refused only if that of its first coefficient is, which for a whole exponent takes one beyond
-  ±2^56.
+- A division is refused exactly when the divisor has no known term.
+- A number that has a known term can be raised to any whole exponent up to ±2^56. Any other power of
+  it is refused only if that of its first coefficient is. That a fraction's root is found whenever it
+  has one is only tested.
 - A number's terms are in order, not zero, before the point where knowledge ends, and no more than
   its count.
 
@@ -169,19 +173,19 @@ finite sum of terms in place of its `O`.
   one, and none is missing before knowledge ends, for every true value of the argument. These series
   have no end, so each is judged against any series that has the right value at the centre and obeys
   the function's differential equation. The tangent is judged as the sine over the cosine.
-- The result's knowledge ends where the argument's does, or for `cos` that plus the exponent at which
-  the argument starts. It ends sooner only if the result has all the terms that it may keep.
+- The result's knowledge ends where the argument's does. For `cos` it goes further, by the exponent at
+  which the argument starts. It ends sooner only if the result has all the terms that it may keep.
 - Every other argument gets the bound in the table above, or the refusal that NOTES.md lists. Every
   result has its argument's count of terms.
 
 **Rounding** (src/rounding.stet and src/rounding_lemmas.stet)
-- A floor or a ceiling is exact just when its argument is finite, has a known ordinary part, and is
-  either exact or has known terms that don't add up to a whole number. It's then a whole number. For
-  every true value of the argument, the floor isn't above it, the ceiling isn't below it, and neither
-  is as much as 1 away.
+- A floor or a ceiling is an exact whole number, unless its argument is infinitely large, has an
+  undecided ordinary part, or is just a whole number plus an `O`, as 5 + O(ε) is.
+- An exact floor isn't above any true value of the argument, and an exact ceiling isn't below one.
+  Neither is as much as 1 away.
 - Any other result has just the argument's known, infinitely large terms, and its knowledge ends at
-  ε^0, or where the argument's does if that's sooner. Its terms are right for every value that's on
-  the proper side of a true value and less than 1 away.
+  ε^0, or where the argument's does if that's sooner. Those terms are right, since moving a value by
+  less than 1 can't change them.
 - No comparison finds a floor above its argument, or a ceiling below it.
 - The ceiling of x has the terms of -floor(-x), and its knowledge ends in the same place. Both calls
   keep their argument's count of terms.
@@ -195,13 +199,15 @@ finite sum of terms in place of its `O`.
 - The order is transitive and antisymmetric, and on fractions it's the usual one.
 
 **Strict bounds and limits** (src/sums.stet, src/limits.stet and src/mixing.stet)
-- `just_above(f)` is exactly f + ε, and `just_below(f)` is f - ε. Those, or ±1/ε, are where a limit
-  evaluates its function, before they're cut to `max_terms`.
-- A limit that's read from the function's value is right for every true value of it. The reading is
-  undecided only if that value has no known term, and may be more than infinitesimal.
-- A limit marks its argument. Every call under Calculate passes the mark on, and records mixing
-  exactly when a marked number meets an unmarked one that isn't ordinary, or an operand came from
-  mixing. No call of one operand, such as `keeping`, changes that record.
+- `just_above(f)` is exactly f + ε, and `just_below(f)` is f - ε.
+- Three steps of `limit` are proved. That it puts them together rightly for your function is only
+  tested.
+  1. The arguments that it picks are f + ε from above, f - ε from below, and ±1/ε at the infinities.
+  2. The limit that it reads from the function's result is right for every true value of that result.
+     The reading is undecided only if the result has no known term, and may be more than infinitesimal.
+  3. Every call under Calculate, and `keeping`, records whether its result came from the argument. It
+     records mixing exactly when such a number meets a constant that isn't ordinary, or an operand
+     came from mixing.
 
 **Fractions** are added, subtracted, multiplied, divided and compared exactly, and a power that's
 given is exact.
@@ -223,17 +229,17 @@ accepted.
 - That the series of `exp`, `ln`, `sin`, `cos`, `tan` and `atan` have the textbook coefficients, that a
   full one ends just at the first term that it drops, and that it's exact only at the centre.
   tests/taylor_model.tests adds up each Taylor series power by power.
-- That a bound holds of the real function, and that a limit which rests on one is right. Such a
-  function isn't a finite sum of terms, so no proof here speaks of it. tests/elementary_limits.tests
-  judges those limits by what calculus says.
+- That a bound holds of the real function, and that a limit which rests on one is right.
+  tests/elementary_limits.tests judges those limits by what calculus says.
 - That the limit of a step function is that of the real function, and that one which never settles is
   given none (tests/rounding_limits.tests).
 - That a root of a fraction is found whenever there is one, and the reason given when a power is
   refused.
 - That fractions are in lowest terms. Their `==` relies on that, and so does telling an even root
   from an odd one, or one side's limit from the other's.
-- `limit` as a whole. That it passes `max_terms` on, makes both sides agree and gives no answer from
-  mixing is proved only for the functions that this package gives it.
+- `limit` as a whole: that it gives an answer when it should, passes `max_terms` on, makes both sides
+  agree and gives no answer from mixing. The last three are proved only for the functions that this
+  package's own programs give it.
 - That a limit is right if its function only calculates and takes limits, and that it fails with
   `:not_ordinary` just when the rule says, which includes telling its own argument from an enclosing
   one. tests/limit_models.tests tries both on 20,000 random formulas, with limits up to four deep.
