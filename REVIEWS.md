@@ -50,3 +50,56 @@ All of it ran in a built program, in a separate project that adds the package.
    has 16. NOTES.md allows that, but README.md says that arithmetic keeps an operand's count.
 4. **`tan` is slow well beyond the 200 terms that were asked for.** Of ε, 400 terms took 3 s, and
    1,600 took over 6 minutes.
+
+## 2027-01-08, second review, of 94410fb
+I found three more bugs, all of them minutes of work on long fractions. Nothing gave a wrong answer or
+a wrong refusal, or panicked. The code hasn't changed, so the two bugs above are still open.
+
+### What I tried
+I looked where the first review didn't, from a separate project that adds the package.
+- 120,000 random expressions and 120,000 random limits, judged by an exact model in Python. It judged
+  the printed text, where knowledge ends, the count of terms, and the reason for each of about 112,000
+  refusals. 68,000 of the limits were nested, up to four deep, some around a floor of an outer argument.
+- 30,000 sums, products, quotients, comparisons and roots of long fractions, with shared factors, runs
+  of 0 or 1 bits, and numbers beside a perfect power.
+- Ways around the ban on `==` and `<`, through records, variants, tuples, `Box`, `Frozen` and sort keys.
+  None compiles.
+- A function's own failure whose case has a `Problem`'s name, 5,000 limits in tasks that share a number,
+  a sort of 200,000 tied numbers, a sort that fails as undecided, and the demo.
+- Loans and compound interest, each by two routes, to compare answers and times. Up to four programs
+  ran at once, on four cores.
+
+### Bugs
+1. **The limit of a loan's payment takes 8 minutes.** This is 30 years of daily payments, as the rate
+   nears 5% a year:
+   ```stet
+   one = Number(1)
+   limit(:near(Fraction(1, 7_300)), r => r.div(one.sub(one.add(r).powi(-10_950))))
+   ```
+   - It should take under a second. With `max_terms: 1` it gives the same answer in 4 ms, but README.md
+     only ever suggests raising `max_terms`.
+   - It took 491 s, and the answer was right. Ten years took 60 s.
+2. **Multiplying by a strict bound in a loop takes minutes.** This is the "20 years of daily interest"
+   of test/speed.stet, at a rate just above its own:
+   ```stet
+   rate = Number.just_above(Fraction(10_001, 10_000))
+   var balance = Number(1)
+   for _ in 0..7_300 { balance = balance.mul(rate) }
+   ```
+   - It should take seconds. With the plain rate the loop takes 0.1 s, for one term where this has 16,
+     and `rate.powi(7_300)` gives the same 16 terms in 0.1 s.
+   - It took 317 s, and the answer was right. Ten years took 54 s, and I stopped 30 years after 9 minutes.
+3. **One product of two long fractions takes minutes,** with no ε at all. This is 60 years of hourly
+   growth, twice over:
+   ```stet
+   x = Number(100_001, 100_000).powi(525_600)
+   x.mul(x)
+   ```
+   - It should take seconds at most, since `x.powi(2)` gives the same number in 0.3 s.
+   - It took 158 s, and the answer was right. With the exponent 262,800 it took 37 s, and there
+     `x.add(x)` and x/(x - 1) took 20 s each, though 1/(1 - 1/x) took under 0.1 s.
+
+Here's another input for whoever fixes the first review's slow powers. For x = 1.0001^7300 + ε,
+`x.powi(-1)` took 20 s, and `Number(1).div(x)` took 0.75 s.
+
+I have nothing to add to the list for the owner.
