@@ -1,11 +1,7 @@
 # Notes
 
 ## Open questions about the spec
-1. Should the floor or ceiling of an infinitely large number be exact? It isn't: floor(1/ε) is
-   `ε^-1 + O(1)`. An exact 1/ε would give x - floor(x) the limit 0 at infinity, where it has none,
-   against rules 4 and 9. The price is that such a floor is undecided against its argument.
-2. Should rounding fail when the known terms don't settle it, as for 5 + O(ε), whose floor is 4 or 5?
-   It gives the bound O(1) instead, since the ticket says that each call gives a number.
+None.
 
 ## Rules that must always hold
 1. The infinitesimal is above zero, and below every positive fraction.
@@ -49,11 +45,12 @@
   3. `:no_series`, for `exp` of a positive, infinitely large number, and `tan` of any infinitely large
      one.
   4. `:irrational`, for any other ordinary part, and for `atan` of an infinitely large number.
+- `tan` needn't be quick beyond 200 terms.
 - A bound that was computed from a limit's argument counts as computed from it.
 - `floor` and `ceil` never fail, and their result has the argument's count of terms. It's an exact
   whole number if the argument is finite and its known terms settle which one. Otherwise it has just
   the argument's infinitely large terms, and its knowledge ends at ε^0, or where the argument's does if
-  that's sooner.
+  that's sooner. So floor(1/ε) is `ε^-1 + O(1)`, and the floor of 5 + O(ε) is O(1).
 - A floor or a ceiling that was computed from a limit's argument counts as computed from it, even if
   it's exact.
 - Anything to the power 0 is exactly 1, even 0 or a number with no known terms.
@@ -65,5 +62,7 @@
 - A limit is refused as `:not_ordinary` if either side's value is, even if the other is undecided or
   differs. A failure of the function's own comes first, on either side, unless it's on the side below
   and the side above is undecided with ordinary constants. Then the limit is undecided.
+- A limit's function that branches, or reads a number's parts, needn't be caught. It may be given a
+  wrong limit.
 - An inner limit's answer is a fraction like any other. So the limit around it is answered even if
   the inner argument met an ordinary number that came from the outer one, such as x/x.

@@ -46,6 +46,7 @@ There's more in demo/main.stet. To build and run it:
 
 - **Arithmetic keeps 16 leading terms,** unless an operand came from `keeping`. Then it keeps that
   count, or the larger of two. Choose before you calculate, since a dropped term doesn't come back.
+  `min` and `max` return one operand with its own count.
 - **`==` on Numbers doesn't compile,** because it couldn't say undecided. Use `compare`.
 - **A limit's constants have to be ordinary numbers,** as the next section explains.
 - **Exact coefficients can be huge,** as in `Number(2).powi(n)`, so limit an exponent that comes from
@@ -137,7 +138,8 @@ Console.print("{second}")  // 2
 
 **A function can still mislead `limit`,** with no warning, by reading a number's parts, as
 `ordinary_part` does, or by choosing a branch from a comparison with a constant that isn't ordinary.
-Catching a failure that such a constant caused is a branch of that kind.
+Catching a failure that such a constant caused is a branch of that kind. So is taking `:undecided`
+for "no", whatever the constants are.
 
 `limit` calls its function twice on each side, so each level of nesting doubles the work. Don't save
 a number that came from the argument for a later call, as a cache would, since that may be refused.

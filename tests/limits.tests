@@ -84,3 +84,8 @@ test "x itself goes to each infinity" {
   expect limit(:infinity, x => x) == :infinity
   expect limit(:negative_infinity, x => x) == :negative_infinity
 }
+
+test "a function's comparisons see all the terms that the limit keeps" {
+  found = limit(:above(Fraction(0)), x => Number(if x.sin().compare(x) is :less { 1 } else { 0 }))
+  expect found == :finite(Fraction(1))
+}
