@@ -1,22 +1,7 @@
 // Checks that long coefficients don't turn a moment's work into minutes.
 
-import infinitesimal { Fraction, Number, Problem }
-import tasks
-
-// No job here should take more than a tenth of this.
-const cpu_limit = 5s
-
-data Failed { job: Text, why: Text }
-
-// Runs a job, which returns whether its answer is right.
-fn confirm_soon(job: Str, is_right: fn() -> Bool fails Problem) {
-  limits = tasks.Limits { cpu: :total(cpu_limit) }
-  passed = tasks.isolated(limits: limits, () => is_right()) catch tasks.StopReport(report) {
-    fail Failed { job, why: "{report}" }
-  }
-
-  if not passed { fail Failed { job, why: "its answer is wrong" } }
-}
+import infinitesimal { Fraction, Number }
+import ./timed/timing { confirm_soon }
 
 // Each of these needs only a few passes over the long number's digits.
 fn confirm_arithmetic(long: Number, short: Number) {
