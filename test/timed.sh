@@ -5,7 +5,7 @@ set -eu
 built=$(mktemp -d)
 trap 'rm -rf "$built"' EXIT
 
-for name in examples; do
+for name in examples routes; do
   stet build "test/timed/$name.stet" -o "$built/$name"
   "$built/$name"
 done

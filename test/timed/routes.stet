@@ -1,0 +1,41 @@
+// Checks that it doesn't matter much which way a large calculation is written. Each job draws its
+// numbers, and has to reach in good time the answer that a quick route gives.
+
+import infinitesimal { Fraction, Number }
+import random { Rng }
+import ./timing { confirm_soon, long_limit }
+
+// The interest or loss for one period, at a yearly rate of up to 10%, in steps of a quarter.
+fn draw_rate(edit rng: Rng, periods_a_year: Int) -> Fraction {
+  Fraction(rng.between(1, 40) * if rng.chance(0.75) { 1 } else { -1 }, 400 * periods_a_year)
+}
+
+fn draw_growth(edit rng: Rng, periods_a_year: Int) -> Number {
+  Number(1).add(Number.from_fraction(draw_rate(edit rng, periods_a_year)))
+}
+
+// `==` on the terms also shows that they're in lowest terms alike.
+fn is_same(a: Number, b: Number) -> Bool {
+  a.terms() == b.terms() and a.unknown_from() == b.unknown_from()
+}
+
+// Each operation meets two long fractions. Both parts of x are powers, and neither part of z is.
+fn confirm_long_operands(edit rng: Rng) {
+  (a, b) = (draw_growth(edit rng, 8_760), draw_growth(edit rng, 8_784))
+  count = rng.between(150_000, 200_000)
+  (one, x, y) = (Number(1), a.powi(count), b.powi(count))
+  z = one.add(Number(2).div(x.sub(one)))
+  job = "({a})^{count} and ({b})^{count}"
+  confirm_soon("multiplying {job}", () => is_same(x.mul(y), a.mul(b).powi(count)), long_limit / 3)
+  confirm_soon("dividing {job}", () => is_same(x.add(one).div(x.sub(one)), z), long_limit / 3)
+  confirm_soon("adding {job}", () => {
+    is_same(z.add(z.add(one)), z.mul(Number(2)).add(one))
+  }, long_limit / 3)
+}
+
+// To try other numbers, pass a seed.
+fn main() {
+  seed = (Env.args().first() else "1").to_u64() else panic("a seed is a whole number")
+  var rng = random.new(seed)
+  confirm_long_operands(edit rng)
+}
