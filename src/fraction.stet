@@ -9,8 +9,8 @@ import ./whole { Whole }
 
 // A fraction is kept in lowest terms, so `==` compares values.
 //
-// The gcd of two long numbers takes quadratic time, so arithmetic doesn't reduce its whole result.
-// Its operands are in lowest terms, and it cancels only where that leaves room for a common factor.
+// The gcd of two long numbers is slow, so arithmetic doesn't reduce its whole result. Its operands
+// are in lowest terms, and it cancels only where that leaves room for a common factor.
 pub type Fraction { top: Whole, bottom: Whole }
   claim @bottom.value() > 0
 

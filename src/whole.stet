@@ -2,6 +2,7 @@
 // nearly all exponents do.
 
 import big { Integer }
+import ./gcd
 
 // Only a value that doesn't fit in an Int is :large, so `==` compares values.
 pub type Whole = small(Int) | large(Frozen<Integer>)
@@ -76,7 +77,7 @@ pub fn Whole.gcd(self, other: Whole) -> Whole {
     return :small(a.gcd(b))
   }
 
-  Whole.from_integer(@integer().magnitude.gcd(other.integer().magnitude).to_integer())
+  Whole.from_integer(gcd.of(@integer().magnitude, other.integer().magnitude).to_integer())
 }
 
 // Divides by a positive number, and rounds down.
