@@ -192,11 +192,20 @@ pub fn Fraction.mul(self, other: Fraction) -> Fraction {
     result.has_value(@value().times(other.value()), @p() * other.p(), @q() * other.q())
   }
 
-  if @is_whole() and other.is_whole() { return Fraction { ..self, top: @top.mul(other.top) } }
+  // Each numerator can only cancel with the other's denominator, and not if that's also its own.
+  if @bottom == other.bottom { return @mul_parts(other) }
+  reduced(@top, other.bottom).mul_parts(reduced(other.top, @bottom))
+}
 
-  // Each numerator can only cancel with the other's denominator.
-  (left, right) = (reduced(@top, other.bottom), reduced(other.top, @bottom))
-  Fraction { top: left.top.mul(right.top), bottom: left.bottom.mul(right.bottom) }
+// Multiplies without cancelling anything.
+inline fn Fraction.mul_parts(self, other: Fraction) -> Fraction {
+  claim result.p() == @p() * other.p() and result.q() == @q() * other.q()
+  claim result.value() == @value().times(other.value()) by {
+    parts_of_values(self, other)
+    result.has_value(@value().times(other.value()), result.p(), result.q())
+  }
+
+  Fraction { top: @top.mul(other.top), bottom: @bottom.mul(other.bottom) }
 }
 
 pub fn Fraction.div(self, other: Fraction) -> Fraction fails Problem {
