@@ -1,6 +1,6 @@
 // Checks the answers and the times of large calculations that users have made.
 
-import infinitesimal { Fraction, Number }
+import infinitesimal { Fraction, Number, Problem }
 import ./timing { confirm_soon, long_limit }
 
 fn is_about(fraction: Fraction, expected: F64) -> Bool {
@@ -22,4 +22,45 @@ fn confirm_two_long_fractions() {
   }, long_limit / 3)
 }
 
-fn main() { confirm_two_long_fractions() }
+// Whether the number has these coefficients up to ε^15, and its knowledge ends at ε^16.
+fn has_16_terms(number: Number, coefficient: fn(Int) -> Fraction fails Problem) -> Bool
+    fails Problem {
+  for k in 0..16 {
+    if number.coefficient(Fraction(k)) != coefficient(k) { return false }
+  }
+
+  number.terms().size == 16 and number.unknown_from() == Fraction(16)
+}
+
+// The coefficient of ε^k in (rate + ε)^n.
+fn binomial_term(rate: Fraction, n: Int, k: Int) -> Fraction fails Problem {
+  var ways = Fraction(1)
+  for i in 0..k { ways = ways.mul(Fraction(n - i, i + 1)) }
+  ways.mul(rate.pow(Fraction(n - k)))
+}
+
+fn confirm_strict_bounds() {
+  (daily, hourly) = (Fraction(10_001, 10_000), Fraction(100_001, 100_000))
+  confirm_soon("30 years of hourly growth at a strict bound", () => {
+    growth = Number.just_above(hourly).powi(262_800)
+    has_16_terms(growth, k => binomial_term(hourly, 262_800, k))
+      and is_about(growth.ordinary_part(), 13.8458681567)
+  })
+
+  confirm_soon("a long strict bound to the power -1", () => {
+    c = daily.pow(Fraction(7_300))
+    has_16_terms(Number.just_above(c).powi(-1), k => c.neg().pow(Fraction(-k - 1)).neg())
+  })
+
+  confirm_soon("20 years of daily interest at a strict bound", () => {
+    var balance = Number(1)
+    for _ in 0..7_300 { balance = balance.mul(Number.just_above(daily)) }
+    has_16_terms(balance, k => binomial_term(daily, 7_300, k))
+      and is_about(balance.ordinary_part(), 2.07500487366)
+  }, long_limit)
+}
+
+fn main() {
+  confirm_two_long_fractions()
+  confirm_strict_bounds()
+}
