@@ -1,7 +1,7 @@
 // Checks that it doesn't matter much which way a large calculation is written. Each job draws its
 // numbers, and has to reach in good time the answer that a quick route gives.
 
-import infinitesimal { Fraction, Number }
+import infinitesimal { Fraction, Number, Problem }
 import random { Rng }
 import ./timing { confirm_soon, long_limit }
 
@@ -33,9 +33,45 @@ fn confirm_long_operands(edit rng: Rng) {
   }, long_limit / 3)
 }
 
+// A route may take a few times as long as the quick one.
+fn confirm_as_quick(
+  job: Str,
+  route: fn() -> Number fails Problem,
+  quick: fn() -> Number fails Problem,
+) {
+  start = Clock.monotonic()
+  expected = quick()
+  confirm_soon(job, () => is_same(route(), expected), (Clock.monotonic() - start) * 4 + 1s)
+}
+
+fn confirm_strict_bounds(edit rng: Rng) {
+  (one, growth) = (Number(1), draw_growth(edit rng, 365))
+  offset = Number.term(Fraction(2 * rng.below(2) - 1), Fraction(1, rng.between(1, 3)))
+  bound = growth.add(offset)
+  (days, count) = (rng.between(5_000, 7_300), rng.between(200_000, 300_000))
+  start = Number(rng.between(1, 1_000_000), 100).add(offset)
+  confirm_soon("multiplying {start} by {bound}, {days} times", () => {
+    var balance = start
+    for _ in 0..days { balance = balance.mul(bound) }
+    is_same(balance, start.mul(bound.powi(days)))
+  }, long_limit)
+
+  for n in [count, -count] {
+    confirm_as_quick(
+      "({bound})^{n}",
+      () => bound.powi(n),
+      () => { growth.powi(n).mul(one.add(offset.div(growth)).powi(n)) },
+    )
+  }
+
+  long = growth.powi(days).add(start)
+  confirm_as_quick("(({growth})^{days} + {start})^-1", () => long.powi(-1), () => one.div(long))
+}
+
 // To try other numbers, pass a seed.
 fn main() {
   seed = (Env.args().first() else "1").to_u64() else panic("a seed is a whole number")
   var rng = random.new(seed)
   confirm_long_operands(edit rng)
+  confirm_strict_bounds(edit rng)
 }
