@@ -174,8 +174,12 @@ pub fn Fraction.add(self, other: Fraction) -> Fraction {
   // Only a factor that the denominators share can cancel.
   common = @bottom.gcd(other.bottom)
   (mine, theirs) = (@bottom.exact_quotient(common), other.bottom.exact_quotient(common))
-  sum = reduced(@top.mul(theirs).add(other.top.mul(mine)), common)
-  Fraction { top: sum.top, bottom: sum.bottom.mul(mine).mul(theirs) }
+
+  // A factor that the numerators share can't, and without it they may be short.
+  bulk = @top.shared_bulk(other.top, instead_of: common)
+  (left, right) = (@top.exact_quotient(bulk), other.top.exact_quotient(bulk))
+  sum = reduced(left.mul(theirs).add(right.mul(mine)), common)
+  Fraction { top: sum.top.mul(bulk), bottom: sum.bottom.mul(mine).mul(theirs) }
 }
 
 pub fn Fraction.sub(self, other: Fraction) -> Fraction {

@@ -70,6 +70,21 @@ test "results are in lowest terms when their operands share factors" (a: Smooth,
   expect_lowest_terms(a.fraction(), b.fraction())
 }
 
+// Its parts have thousands of bits, unless the scale is 0. Without an offset, they're short
+// multiples of another's of the same scale.
+type Scale = Int where -1 <= it <= 3
+data Long { short: Smooth, scale: Scale, offset: Cofactor? }
+
+fn Long.fraction(self) -> Fraction {
+  bulk = Fraction(77, 60).pow(Fraction(800 * @scale))
+  @short.fraction().mul(bulk).add(Fraction(@offset else 0))
+}
+
+test "results are in lowest terms when long operands share their bulk" (a: Long, b: Long) {
+  expect_lowest_terms(a.fraction(), b.fraction())
+  expect_lowest_terms(a.fraction(), Long { ..b, scale: a.scale }.fraction())
+}
+
 test "a power is given if it's a fraction" {
   expect Fraction(-2, 3).pow(Fraction(3)) == Fraction(-8, 27)
   expect Fraction(-8, 27).pow(Fraction(-2, 3)) == Fraction(9, 4)

@@ -23,6 +23,15 @@ pub fn of(a: Nat, b: Nat, crossover: Size = crossover_bits) -> Nat {
   pair.a.gcd(pair.b)
 }
 
+// Returns the gcd of two positive numbers, or none. It's found if it leaves no more than
+// `ratio_bits` of either, and the time depends mostly on that.
+pub fn of_short_ratio(a: Nat, b: Nat, ratio_bits: Size) -> Nat? {
+  dropped = max(0, max(a.bit_length(), b.bit_length()) - 2 * ratio_bits - 4)
+  var leading = Pair { a: a.shr(dropped), b: b.shr(dropped) }
+  ratio = leading.halve().undo(Pair.of_words(1, 1))
+  if a.mul(ratio.b) == b.mul(ratio.a) { divide(a, ratio.a).quotient } else { none }
+}
+
 data Pair { a: Nat, b: Nat }
 
 fn Pair.of_words(a: u64, b: u64) -> Pair { Pair { a: Nat.from_u64(a), b: Nat.from_u64(b) } }

@@ -55,3 +55,16 @@ test "numbers beyond the crossover have big's gcd" {
   (a, b) = (Nat.from_u64(3).pow(120_000), Nat.from_u64(10).pow(each(50_000, 150_000)))
   expect of(a.mul(common), b.mul(common)) == common
 }
+
+test "a short ratio is found, and nothing but the gcd is" (
+  quotients: [Quotient],
+  common: Run,
+  bits: u8,
+) {
+  ratio = coprime_pair(quotients + [:one])
+  bulk = common.number().pow(9).shl(600).add(Nat.from_u64(1))
+  pair = ratio.times(bulk)
+  expect of_short_ratio(pair.a, pair.b, bits) is none
+    or of_short_ratio(pair.a, pair.b, bits) == bulk
+  if ratio.bits() <= bits { expect of_short_ratio(pair.b, pair.a, bits) == bulk }
+}
