@@ -26,8 +26,15 @@ pub fn Whole.from_integer(take integer: Integer) -> Whole {
 pub fn Whole.integer(self) -> Integer {
   claim result.value() == @value()
 
+  @frozen()
+}
+
+// The same, without copying a large number.
+fn Whole.frozen(self) -> Frozen<Integer> {
+  claim result.value() == @value()
+
   match self {
-    :small(n) => Integer.from_int(n)
+    :small(n) => Frozen.of(Integer.from_int(n))
     :large(integer) => integer
   }
 }
@@ -56,7 +63,7 @@ pub fn Whole.compare(self, other: Whole) -> Int {
     return if a < b { -1 } else if a == b { 0 } else { 1 }
   }
 
-  @integer().compare(other.integer())
+  @frozen().compare(other.frozen())
 }
 
 pub fn Whole.neg(self) -> Whole {
@@ -69,25 +76,27 @@ pub fn Whole.add(self, other: Whole) -> Whole {
   claim result.value() == @value() + other.value()
 
   if self is :small(a) and other is :small(b) and a.checked_add(b) is some(n) { return :small(n) }
-  Whole.from_integer(@integer().add(other.integer()))
+  Whole.from_integer(@frozen().add(other.frozen()))
 }
 
 pub fn Whole.mul(self, other: Whole) -> Whole {
   claim result.value() == @value() * other.value()
 
   if self is :small(a) and other is :small(b) and a.checked_mul(b) is some(n) { return :small(n) }
-  Whole.from_integer(@integer().mul(other.integer()))
+  if other is :small(1) { return self }
+  Whole.from_integer(@frozen().mul(other.frozen()))
 }
 
 // The greatest common divisor. No proof relies on it, since `exact_quotient` checks each use.
 pub fn Whole.gcd(self, other: Whole) -> Whole {
   claim result.value() >= 0
 
+  if self is :small(1) or other is :small(1) { return :small(1) }
   if self is :small(a) and other is :small(b) and min(a, b) > Int.min_value() {
     return :small(a.gcd(b))
   }
 
-  Whole.from_integer(gcd.of(@integer().magnitude, other.integer().magnitude).to_integer())
+  Whole.from_integer(gcd.of(@frozen().magnitude, other.frozen().magnitude).to_integer())
 }
 
 // Returns the gcd if it's the *bulk* of both numbers, so that they're short multiples of it, and
@@ -109,7 +118,7 @@ pub fn Whole.floor_div(self, divisor: Whole) -> Whole {
 
   if self is :small(a) and divisor is :small(b) { return :small(a.floor_div(b)) }
 
-  division = @integer().div_rem_floor(divisor.integer()) else panic("the divisor is positive")
+  division = @frozen().div_rem_floor(divisor.frozen()) else panic("the divisor is positive")
   Whole.from_integer(division.quotient)
 }
 
@@ -120,7 +129,7 @@ pub fn Whole.exact_quotient(self, factor: Whole) -> Whole {
   if factor is :small(1) { return self }
   if self is :small(a) and factor is :small(b) and b > 0 and a % b == 0 { return :small(a / b) }
 
-  division = @integer().div_rem_floor(factor.integer()) else panic("a factor isn't zero")
+  division = @frozen().div_rem_floor(factor.frozen()) else panic("a factor isn't zero")
   if not division.remainder.is_zero() { panic("a factor leaves no remainder") }
   Whole.from_integer(division.quotient)
 }
