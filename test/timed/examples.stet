@@ -1,6 +1,6 @@
 // Checks the answers and the times of large calculations that users have made.
 
-import infinitesimal { Fraction, Number, Problem }
+import infinitesimal { Fraction, Limit, Number, Problem, limit }
 import ./timing { confirm_soon, long_limit }
 
 fn is_about(fraction: Fraction, expected: F64) -> Bool {
@@ -60,7 +60,22 @@ fn confirm_strict_bounds() {
   }, long_limit)
 }
 
+fn payment(rate: Number, days: Int) -> Number fails Problem {
+  rate.div(Number(1).sub(Number(1).add(rate).powi(-days)))
+}
+
+fn confirm_loans() {
+  rate = Fraction(1, 7_300)
+  for (days, rounded) in [(10_950, 0.000176336287718), (3_650, 0.000348168253069)] {
+    confirm_soon("the limit of a loan's payment over {days} days", () => {
+      exact = payment(Number.from_fraction(rate), days).ordinary_part()
+      limit(:near(rate), r => payment(r, days)) == Limit.finite(exact) and is_about(exact, rounded)
+    }, long_limit)
+  }
+}
+
 fn main() {
   confirm_two_long_fractions()
   confirm_strict_bounds()
+  confirm_loans()
 }
