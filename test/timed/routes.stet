@@ -1,7 +1,7 @@
 // Checks that it doesn't matter much which way a large calculation is written. Each job draws its
 // numbers, and has to reach in good time the answer that a quick route gives.
 
-import infinitesimal { Fraction, Number, Problem }
+import infinitesimal { Fraction, Limit, Number, Problem, limit }
 import random { Rng }
 import ./timing { confirm_soon, long_limit }
 
@@ -68,10 +68,30 @@ fn confirm_strict_bounds(edit rng: Rng) {
   confirm_as_quick("(({growth})^{days} + {start})^-1", () => long.powi(-1), () => one.div(long))
 }
 
+// Two ways to write a loan's payment.
+fn payment(rate: Number, days: Int, is_discounted: Bool) -> Number fails Problem {
+  one = Number(1)
+  if is_discounted { return rate.div(one.sub(one.add(rate).powi(-days))) }
+
+  growth = one.add(rate).powi(days)
+  rate.mul(growth).div(growth.sub(one))
+}
+
+fn confirm_limits(edit rng: Rng) {
+  for is_discounted in [true, false] {
+    (rate, days) = (draw_rate(edit rng, 365), rng.between(7_300, 10_950))
+    expected = Limit.finite(payment(Number.from_fraction(rate), days, true).ordinary_part())
+    confirm_soon("the limit of the payment over {days} days, from above {rate}", () => {
+      limit(:above(rate), r => payment(r, days, is_discounted)) == expected
+    }, long_limit)
+  }
+}
+
 // To try other numbers, pass a seed.
 fn main() {
   seed = (Env.args().first() else "1").to_u64() else panic("a seed is a whole number")
   var rng = random.new(seed)
   confirm_long_operands(edit rng)
   confirm_strict_bounds(edit rng)
+  confirm_limits(edit rng)
 }
