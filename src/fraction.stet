@@ -1,9 +1,10 @@
 // Exact fractions of any size, which are the coefficients and the exponents of terms.
 
 part fraction_powers
+part product_sums
 
 import big { Integer }
-import ./math/ratio { Ratio }
+import ./math/ratio { Ratio, in_common_units }
 import ./problem { Problem }
 import ./whole { Whole }
 
@@ -170,6 +171,7 @@ pub fn Fraction.add(self, other: Fraction) -> Fraction {
   }
 
   if @is_whole() and other.is_whole() { return Fraction { ..self, top: @top.add(other.top) } }
+  if @is_zero() { return other }
 
   // Only a factor that the denominators share can cancel.
   common = @bottom.gcd(other.bottom)
@@ -210,6 +212,29 @@ inline fn Fraction.mul_parts(self, other: Fraction) -> Fraction {
   }
 
   Fraction { top: @top.mul(other.top), bottom: @bottom.mul(other.bottom) }
+}
+
+// The bulk that all the numerators share, over the one that all the denominators do.
+internal fn bulk_of(fractions: [Fraction]) -> Fraction {
+  var bulk = fractions.first() else return Fraction(1)
+  for fraction in fractions[1..] {
+    bulk = Fraction {
+      top: fraction.top.shared_bulk(bulk.top, instead_of: bulk.top),
+      bottom: fraction.bottom.shared_bulk(bulk.bottom, instead_of: bulk.bottom),
+    }
+  }
+
+  bulk
+}
+
+// Divides by a fraction whose parts are known to be factors of this one's.
+internal fn Fraction.without(self, bulk: Fraction) -> Fraction {
+  claim result.value().times(bulk.value()) == @value() by {
+    parts_of_values(result, bulk)
+    @has_value(result.value().times(bulk.value()), @p(), @q())
+  }
+
+  Fraction { top: @top.exact_quotient(bulk.top), bottom: @bottom.exact_quotient(bulk.bottom) }
 }
 
 pub fn Fraction.div(self, other: Fraction) -> Fraction fails Problem {

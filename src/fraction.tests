@@ -85,6 +85,29 @@ test "results are in lowest terms when long operands share their bulk" (a: Long,
   expect_lowest_terms(a.fraction(), Long { ..b, scale: a.scale }.fraction())
 }
 
+type Factors = List<(Long, Long)> where it.size <= 6
+
+fn expect_sum_of(products: [(Fraction, Fraction)]) {
+  var sum = ProductSum(), expected = Fraction(0)
+  for (left, right) in products {
+    sum.add(left, right)
+    expected = expected.add(left.mul(right))
+  }
+
+  expect sum.total() == expected
+}
+
+test "a sum of products is == to adding them one by one" (factors: Factors) {
+  expect_sum_of(factors.map(((a, b)) => (a.fraction(), b.fraction())))
+
+  // Here the right operands share their bulk, and then all but the first product cancel.
+  alike = factors.map(((a, b)) => (a.fraction(), Long { ..b, scale: 1, offset: none }.fraction()))
+  expect_sum_of(alike)
+  if not alike.is_empty() {
+    expect_sum_of(alike + alike[1..].map(((a, b)) => (a.neg(), b)))
+  }
+}
+
 test "a power is given if it's a fraction" {
   expect Fraction(-2, 3).pow(Fraction(3)) == Fraction(-8, 27)
   expect Fraction(-8, 27).pow(Fraction(-2, 3)) == Fraction(9, 4)

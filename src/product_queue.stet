@@ -3,15 +3,16 @@
 
 part row_heap
 
+import ./fraction { Fraction, ProductSum }
 import ./math/bound { Bound }
 import ./math/ratio { Ratio, in_common_units }
 import ./math/series { Series, regroup }
 import ./term { Horizon, Term, in_order, split_first, start_of, sum_of }
 
-// What remains of one product: `leading`, and then `factor` times each of `rest`.
-type Row { leading: Term, factor: Term, rest: [Term] }
-  claim in_order(@rest)
-  claim start_of(@rest).shifted(@factor.exponent.value()).covers(@leading.exponent.value())
+// What remains of one product: `factor` times each of `terms`. The first of those has `exponent`.
+type Row { exponent: Fraction, factor: Term, terms: [Term] }
+  claim in_order(@terms)
+  claim start_of(@terms).shifted(@factor.exponent.value()) == :at(@exponent.value())
 
 pub type ProductQueue { heap: RowHeap }
 
@@ -33,12 +34,7 @@ internal fn ProductQueue.add(edit self, take factor: Term, take terms: [Term]) {
     .at_most(@front())
 
   first = terms.first() else return
-  proof {
-    series.times_distributes(factor.value(), first.value(), sum_of(terms[1..]))
-    in_common_units([factor.exponent.value(), first.exponent.value(), start_of(terms[1..]).point()])
-  }
-
-  row = Row { leading: factor.mul(first), factor, rest: terms[1..] }
+  row = Row { exponent: factor.exponent.add(first.exponent), factor, terms }
   spec (before, added) = (@heap.rows, row)
   proof top_leads(@heap)
   @heap.push(row)
@@ -55,25 +51,21 @@ pub fn ProductQueue.pop(edit self, horizon: Horizon) -> Term? {
     @total() == (old self).total() and horizon.value().at_most(@total().start())
   }
 
-  while @heap.rows.first() is some(top) and horizon.covers(top.leading.exponent) {
+  while @heap.rows.first() is some(top) and horizon.covers(top.exponent) {
     invariant @total() == (old self).total()
 
-    var total = @pop_product()
-    while @heap.rows.first() is some(next) and next.leading.exponent.compare(total.exponent) == 0 {
-      invariant (old self).total() == total.value().plus(@total())
-      invariant Bound.at(total.exponent.value()).at_most(@front())
+    exponent = top.exponent
+    var sum = ProductSum()
+    while @heap.rows.first() is some(next) and next.exponent.compare(exponent) == 0 {
+      invariant (old self).total() == Series.term(sum.value(), exponent.value()).plus(@total())
+      invariant Bound.at(exponent.value()).at_most(@front())
 
-      spec before = total
-      product = @pop_product()
-      total.coefficient = total.coefficient.add(product.coefficient)
-      proof {
-        series.equal_where_they_would_differ(total.value(), before.value().plus(product.value()))
-        series.plus_associates(before.value(), product.value(), @total())
-      }
+      @pop_product(edit sum)
     }
 
     proof starts_at_front(self)
-    if not total.coefficient.is_zero() { return total }
+    coefficient = sum.total()
+    if not coefficient.is_zero() { return Term { coefficient, exponent } }
   }
 
   none
@@ -83,29 +75,57 @@ pub fn ProductQueue.pop(edit self, horizon: Horizon) -> Term? {
 internal fn ProductQueue.next_exponent(self) -> Horizon {
   claim result.value().at_most(@total().start()) by { starts_at_front(self) }
 
-  if @heap.rows.first() is some(top) { :at(top.leading.exponent) } else { :endless }
+  if @heap.rows.first() is some(top) { :at(top.exponent) } else { :endless }
 }
 
-fn ProductQueue.pop_product(edit self) -> Term {
-  claim (old self).total() == result.value().plus(@total())
-  claim (old self).front() == :at(result.exponent.value()) and (old self).front().at_most(@front())
+// Moves the product that's at the front into the sum.
+fn ProductQueue.pop_product(edit self, edit sum: ProductSum) {
+  spec e = (old self).front().point()
+
+  claim Series.term((old sum).value(), e).plus((old self).total())
+    == Series.term(sum.value(), e).plus(@total())
+  claim (old self).front().at_most(@front())
 
   spec before = @heap.rows
   proof top_leads(@heap)
   row = @heap.pop()
-  spec others = total_of(@heap.rows)
-  proof total_after_adding(@heap.rows, row, before)
-  Row { leading, factor, rest } = take row
-  spec tail = factor.value().times(sum_of(rest))
-  @add(factor, rest)
-  proof series.plus_associates(leading.value(), tail, others)
-  leading
+  proof {
+    total_after_adding(@heap.rows, row, before)
+    row.gives_first((old sum).value(), total_of(@heap.rows))
+  }
+
+  Row { factor, terms, .. } = take row
+  sum.add(factor.coefficient, terms[0].coefficient)
+  @add(factor, terms[1..])
+}
+
+proof fn Row.gives_first(self, sum: Ratio, others: Series) {
+  spec product = @factor.coefficient.value().times(@terms[0].coefficient.value())
+  spec tail = @factor.value().times(sum_of(@terms[1..]))
+  spec before = Series.term(sum, @next()).plus(others.plus(@value()))
+  spec after = Series.term(sum.plus(product), @next()).plus(others.plus(tail))
+
+  claim before == after
+  claim start_of(@terms[1..]).shifted(@factor.exponent.value()).covers(@next())
+
+  (first, shift) = (@terms[0], @factor.exponent.value())
+  split_first(@terms)
+  series.times_distributes(@factor.value(), first.value(), sum_of(@terms[1..]))
+  series.product_of_terms(
+    @factor.coefficient.value(),
+    shift,
+    first.coefficient.value(),
+    first.exponent.value(),
+  )
+  series.terms_add(sum, product, @next())
+  regroup(before, after, [Series.term(sum, @next()), Series.term(product, @next()), others, tail])
+  in_common_units([shift, first.exponent.value(), start_of(@terms[1..]).point()])
 }
 
 // The exponent of the row's next term.
-spec fn Row.next(self) -> Ratio { @leading.exponent.value() }
+spec fn Row.next(self) -> Ratio { @exponent.value() }
 
-spec fn Row.value(self) -> Series { @leading.value().plus(@factor.value().times(sum_of(@rest))) }
+spec fn Row.value(self) -> Series { @factor.value().times(sum_of(@terms)) }
 
 spec fn total_of(rows: [Row]) -> Series {
   opaque
@@ -130,14 +150,14 @@ proof fn start_of_total(rows: [Row], bound: Bound) {
 
   if rows.first() is some(row) {
     start_of_total(rows[1..], bound)
-    split_first(row.rest)
-    series.start_of_product(row.factor.value(), sum_of(row.rest))
+    split_first(row.terms)
+    series.start_of_product(row.factor.value(), sum_of(row.terms))
     in_common_units([
       row.factor.exponent.value(),
-      start_of(row.rest).point(),
-      sum_of(row.rest).start().point(),
+      start_of(row.terms).point(),
+      sum_of(row.terms).start().point(),
     ])
-    prove bound.at_most(row.factor.value().times(sum_of(row.rest)).start())
+    prove bound.at_most(row.factor.value().times(sum_of(row.terms)).start())
     prove bound.at_most(row.value().start())
   }
 }

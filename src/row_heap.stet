@@ -76,7 +76,7 @@ fn lower_top(edit rows: List<Row>) {
 fn leads(a: Row, b: Row) -> Bool {
   claim result == a.next().below(b.next())
 
-  a.leading.exponent.compare(b.leading.exponent) < 0
+  a.exponent.compare(b.exponent) < 0
 }
 
 proof fn top_leads(heap: RowHeap) {
