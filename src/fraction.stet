@@ -123,6 +123,8 @@ pub fn Fraction.is_zero(self) -> Bool {
 
 pub fn Fraction.is_whole(self) -> Bool { @bottom is :small(1) }
 
+internal fn Fraction.is_long(self) -> Bool { @top.is_long() or @bottom.is_long() }
+
 // Returns -1, 0 or 1, as this fraction is less than, equal to or greater than the other.
 pub fn Fraction.compare(self, other: Fraction) -> Int {
   claim result == if @below(other) { -1 } else if other.below(self) { 1 } else { 0 }

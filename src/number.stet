@@ -26,7 +26,7 @@ import ./origin { Mark, Origin }
 import ./problem { Problem }
 import ./product_queue { ProductQueue }
 import ./term {
-  Horizon, Term, in_order, multiply_each, negate_each, split_first, split_last, start_of, sum_of,
+  Horizon, Term, in_order, negate_each, split_first, split_last, start_of, sum_of, times_each,
 }
 
 pub type TermCount = Int where it >= 1

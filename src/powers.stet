@@ -24,7 +24,7 @@ pub fn Number.pow(self, exponent: Fraction) -> Number fails Problem {
 
   // The number is leading × (1 + u), where u is infinitesimal.
   inverse = leading.inverse()
-  u = @known[1..].map(term => term.mul(inverse))
+  u = times_each(@known[1..], inverse)
   start = Term {
     coefficient: leading.coefficient.pow(exponent),
     exponent: leading.exponent.mul(exponent),
@@ -39,7 +39,6 @@ pub fn Number.pow(self, exponent: Fraction) -> Number fails Problem {
   a_du = u.map(term => term.scaled(term.exponent.mul(exponent)))
   spec plan = Recurrence { base: self, exponent, inverse, start, u: sum_of(u) }
   proof {
-    multiply_each(@known[1..], inverse, u)
     weight_each(u, exponent.value(), a_du)
     prove plan.is_set_up()
   }

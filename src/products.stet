@@ -70,8 +70,16 @@ pub fn Number.div(self, divisor: Number) -> Number fails Problem {
   var quotient = Number.blank(horizon, @joint_choice(divisor), @joint_origin(divisor))
 
   // This is long division, with the remainder kept divided by the divisor's leading term.
+  tail = times_each(divisor.known[1..], inverse.neg())
+  dividend = if inverse.coefficient.is_long() { times_each(@known, inverse) } else { none }
   var remainder = ProductQueue()
-  remainder.add(inverse, @known)
+  if dividend is some(terms) {
+    // These were cancelled first, so that they don't lengthen each sum that they're in.
+    remainder.add(Term { coefficient: Fraction(1), exponent: Fraction(0) }, terms)
+  } else {
+    remainder.add(copy inverse, @known)
+  }
+
   while remainder.pop(quotient.horizon) is some(term) {
     invariant quotient.awaits(
       scaled_remainder(self, divisor, inverse, quotient.series()),
@@ -80,9 +88,7 @@ pub fn Number.div(self, divisor: Number) -> Number fails Problem {
     )
 
     spec (before, given, rest) = (quotient, term, remainder.total())
-
-    // A divisor of one term has no use for this product, which is slow if its coefficient is long.
-    if divisor.known.size > 1 { remainder.add(term.mul(inverse).neg(), divisor.known[1..]) }
+    remainder.add(term, tail)
     quotient.append(term)
     proof division_step(self, divisor, inverse, limit, before, quotient, given, rest)
   }
@@ -119,7 +125,7 @@ proof fn division_step(
   require term.coefficient.value() != Ratio.zero(), after.follows(before, term)
   require before.end().covers(term.exponent.value()), rest.start().covers(term.exponent.value())
 
-  spec feedback = term.value().times(inverse.value()).neg().times(sum_of(b.known[1..]))
+  spec feedback = term.value().times(sum_of(b.known[1..]).times(inverse.value().neg()))
   claim after.awaits(scaled_remainder(a, b, inverse, after.series()), limit, rest.plus(feedback))
 
   (t, i, q) = (term.value(), inverse.value(), before.series())
@@ -127,6 +133,11 @@ proof fn division_step(
   (lacked, lacking) =
     (scaled_remainder(a, b, inverse, q), scaled_remainder(a, b, inverse, after.series()))
   split_first(b.known)
+  prove feedback == t.times(i).neg().times(tail) by {
+    series.times_associates(t, i.neg(), tail)
+    series.times_neg(t, i)
+  }
+
   prove feedback.start().covers(term.exponent.value()) by {
     series.product_starts_after(t, :at(term.exponent.value()), i, :at(inverse.exponent.value()))
     series.product_starts_after(

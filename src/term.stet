@@ -93,6 +93,37 @@ pub fn Term.inverse(self) -> Term fails Problem {
   Term { coefficient: Fraction(1).div(@coefficient), exponent: @exponent.neg() }
 }
 
+// Multiplies each term by the factor.
+internal fn times_each(terms: [Term], factor: Term) -> List<Term> {
+  proved require in_order(terms)
+  claim in_order(result) and sum_of(result) == sum_of(terms).times(factor.value()) by {
+    multiply_each(terms, factor, result)
+  }
+
+  if terms.is_empty() { return [] }
+  if not factor.coefficient.is_long() { return terms.map(term => term.mul(factor)) }
+
+  // The factor is cancelled just once against any bulk that the coefficients share.
+  bulk = fraction.bulk_of(terms.map(term => term.coefficient))
+  scaled = factor.coefficient.mul(bulk)
+  terms.map(term => {
+    rest = term.coefficient.without(bulk)
+    proof moves_bulk(term, factor, rest.value(), bulk.value())
+    Term { coefficient: rest.mul(scaled), exponent: term.exponent.add(factor.exponent) }
+  })
+}
+
+proof fn moves_bulk(term: Term, factor: Term, rest: Ratio, bulk: Ratio) {
+  spec (c, k, l) = (factor.coefficient.value(), term.exponent.value(), factor.exponent.value())
+
+  require rest.times(bulk) == term.coefficient.value()
+
+  claim Series.term(rest.times(c.times(bulk)), k.plus(l)) == term.value().times(factor.value())
+
+  ratio.times_associates(rest, bulk, c)
+  series.product_of_terms(term.coefficient.value(), k, c, l)
+}
+
 internal spec fn sum_of(terms: [Term]) -> Series {
   opaque
   if terms.is_empty() { Series.zero() } else { terms[0].value().plus(sum_of(terms[1..])) }
@@ -153,7 +184,7 @@ internal proof fn negate_each(terms: [Term], negated: [Term]) {
   }
 }
 
-internal proof fn multiply_each(terms: [Term], factor: Term, products: [Term]) {
+proof fn multiply_each(terms: [Term], factor: Term, products: [Term]) {
   require in_order(terms), products.size == terms.size
   require every i in 0..terms.size {
     products[i].value() == terms[i].value().times(factor.value())
