@@ -2,6 +2,7 @@
 
 part fraction_powers
 part product_sums
+part unreduced
 
 import big { Integer }
 import ./math/ratio { Ratio, in_common_units }
@@ -66,6 +67,17 @@ internal proof fn Fraction.has_value(self, value: Ratio, p: Int, q: Int) {
   claim @value() == value
 
   ratio.equal_by_parts(@value(), value, p, q)
+}
+
+proof fn Fraction.is_sum_of(self, a: Fraction, b: Fraction) {
+  spec (p, q) = (a.p() * b.q() + b.p() * a.q(), a.q() * b.q())
+
+  require @is_ratio(p, q)
+
+  claim @value() == a.value().plus(b.value())
+
+  parts_of_values(a, b)
+  @has_value(a.value().plus(b.value()), p, q)
 }
 
 internal proof fn Fraction.value_has_parts(self) { claim @value().is_ratio(@p(), @q()) }
@@ -163,14 +175,7 @@ internal fn Fraction.floor(self) -> Fraction {
 
 pub fn Fraction.add(self, other: Fraction) -> Fraction {
   claim result.is_ratio(@p() * other.q() + other.p() * @q(), @q() * other.q())
-  claim result.value() == @value().plus(other.value()) by {
-    parts_of_values(self, other)
-    result.has_value(
-      @value().plus(other.value()),
-      @p() * other.q() + other.p() * @q(),
-      @q() * other.q(),
-    )
-  }
+  claim result.value() == @value().plus(other.value()) by { result.is_sum_of(self, other) }
 
   if @is_whole() and other.is_whole() { return Fraction { ..self, top: @top.add(other.top) } }
   if @is_zero() { return other }

@@ -108,6 +108,29 @@ test "a sum of products is == to adding them one by one" (factors: Factors) {
   }
 }
 
+test "an unreduced sum ends in lowest terms" (terms: [(Smooth, Smooth)], scale: Smooth) {
+  var sum = Unreduced(), expected = Fraction(0)
+  for (a, b) in terms {
+    sum.add(a.fraction(), b.fraction())
+    expected = expected.add(a.fraction().mul(b.fraction()))
+  }
+
+  sum.scale(scale.fraction())
+  expect sum.reduce() == expected.mul(scale.fraction())
+}
+
+test "a long factor that's on record once may cancel many times" {
+  (step, count) = (Fraction(1, 60).pow(Fraction(800)), each(2..=5))
+  var sum = Unreduced()
+  for sign in [1, -1] {
+    for n in 1..=count { sum.add(step.pow(Fraction(n)), Fraction(sign)) }
+  }
+
+  rest = step.mul(Fraction(each(0, 7, 30)))
+  sum.add(rest, Fraction(1))
+  expect sum.reduce() == rest
+}
+
 test "a power is given if it's a fraction" {
   expect Fraction(-2, 3).pow(Fraction(3)) == Fraction(-8, 27)
   expect Fraction(-8, 27).pow(Fraction(-2, 3)) == Fraction(9, 4)

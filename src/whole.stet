@@ -111,6 +111,19 @@ pub inline fn Whole.shared_bulk(self, other: Whole, instead_of: Whole) -> Whole 
   Whole.from_integer(bulk.to_integer())
 }
 
+// Returns what's left of two positive numbers without their gcd. If the other is nearly a multiple
+// of this one, that takes one long division, where `gcd` and `exact_quotient` would each take one.
+pub fn Whole.cofactors(self, other: Whole) -> (Whole, Whole) {
+  proved require @value() > 0
+  claim result.0.value() > 0 and result.0.value() * other.value() == result.1.value() * @value()
+
+  division = other.frozen().div_rem_floor(@frozen()) else panic("the divisor is positive")
+  (times, rest) = (Whole.from_integer(division.quotient), Whole.from_integer(division.remainder))
+  common = @gcd(rest)
+  mine = @exact_quotient(common)
+  (mine, times.mul(mine).add(rest.exact_quotient(common)))
+}
+
 // Divides by a positive number, and rounds down.
 pub fn Whole.floor_div(self, divisor: Whole) -> Whole {
   proved require divisor.value() > 0

@@ -15,5 +15,6 @@ test "arithmetic agrees with big's, and has one form for each value" {
   if not y.is_zero() { expect a.mul(b).exact_quotient(b) == a }
   if y.sign() > 0 and x.div_rem_floor(y) is some(division) {
     expect a.floor_div(b) == Whole.from_integer(division.quotient)
+    expect b.cofactors(a) == (b.exact_quotient(a.gcd(b)), a.exact_quotient(a.gcd(b)))
   }
 }
