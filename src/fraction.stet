@@ -103,6 +103,10 @@ pub fn Fraction.new(numerator: Int, denominator: Int = 1) -> Fraction {
     result.has_value(Ratio.whole(numerator), numerator, 1)
   }
 
+  if denominator == 1 {
+    return Fraction { top: :small(numerator), bottom: :small(1) }
+  }
+
   reduced(:small(numerator), :small(denominator))
 }
 
@@ -141,6 +145,7 @@ internal fn Fraction.is_long(self) -> Bool { @top.is_long() or @bottom.is_long()
 pub fn Fraction.compare(self, other: Fraction) -> Int {
   claim result == if @below(other) { -1 } else if other.below(self) { 1 } else { 0 }
 
+  if @is_whole() and other.is_whole() { return @top.compare(other.top) }
   @top.mul(other.bottom).compare(other.top.mul(@bottom))
 }
 
@@ -279,6 +284,7 @@ fn reduced(top: Whole, bottom: Whole) -> Fraction {
 
   // The divisor has the denominator's sign, which leaves the denominator positive.
   common = top.gcd(bottom)
+  if common is :small(1) and bottom.sign() > 0 { return Fraction { top, bottom } }
   divisor = if bottom.sign() < 0 { common.neg() } else { common }
   Fraction { top: top.exact_quotient(divisor), bottom: bottom.exact_quotient(divisor) }
 }
