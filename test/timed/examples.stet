@@ -74,8 +74,33 @@ fn confirm_loans() {
   }
 }
 
+// The sum of ε^(i³), for i from 1 to `items`.
+fn tie_breakers(items: Int) -> Number {
+  var sum = Number(0).keeping(1_000_000)
+  for i in 1..=items { sum = sum.add(Number.term(Fraction(1), Fraction(i * i * i))) }
+  sum
+}
+
+fn confirm_tie_breakers() {
+  confirm_soon("the square of 600 tie-breakers", () => {
+    sum = tie_breakers(600)
+    square = sum.powi(2)
+    square.is_exact()
+      and square.terms().size == 179_558
+      and square.compare(sum.mul(sum)) is :equal
+      and "{square.keeping(4)}".starts_with("ε^2 + 2ε^9 + ε^16 + 2ε^28 + ")
+      and square.coefficient(Fraction(1_729)) == Fraction(4)
+  })
+
+  confirm_soon("the cube of 60 tie-breakers", () => {
+    cube = tie_breakers(60).powi(3)
+    cube.is_exact() and cube.terms().size == 33_895
+  })
+}
+
 fn main() {
   confirm_two_long_fractions()
   confirm_strict_bounds()
   confirm_loans()
+  confirm_tie_breakers()
 }
