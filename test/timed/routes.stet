@@ -87,6 +87,30 @@ fn confirm_limits(edit rng: Rng) {
   }
 }
 
+// The exponents are far apart. A power may keep fewer terms than it has, or its base may leave some
+// unknown.
+fn confirm_small_powers(edit rng: Rng) {
+  for (n, items) in [(1, 3_000), (2, 600), (3, 90), (4, 40), (6, 18)] {
+    var base = Number(0).keeping(if rng.chance(0.5) { 1_000_000 } else { 50_000 })
+    (span, unit) = (1 << rng.between(20, 40), rng.between(1, 3))
+    if rng.chance(0.5) { base = base.add(Number.unknown(Fraction(3 * span, unit))) }
+    for _ in 0..items {
+      coefficient = Fraction(2 * rng.between(-2, 1) + 1, rng.between(1, 2))
+      base = base.add(Number.term(coefficient, Fraction(rng.between(-span, span), unit)))
+    }
+
+    confirm_as_quick(
+      "{items} terms to the power {n}",
+      () => base.powi(n),
+      () => {
+        var product = base
+        for _ in 1..n { product = base.mul(product) }
+        product
+      },
+    )
+  }
+}
+
 // To try other numbers, pass a seed.
 fn main() {
   seed = (Env.args().first() else "1").to_u64() else panic("a seed is a whole number")
@@ -94,4 +118,5 @@ fn main() {
   confirm_long_operands(edit rng)
   confirm_strict_bounds(edit rng)
   confirm_limits(edit rng)
+  confirm_small_powers(edit rng)
 }
