@@ -141,6 +141,15 @@ pub fn Fraction.is_whole(self) -> Bool { @bottom is :small(1) }
 
 internal fn Fraction.is_long(self) -> Bool { @top.is_long() or @bottom.is_long() }
 
+// Returns the fraction as an Int, if it is one.
+internal fn Fraction.to_int(self) -> Int? {
+  claim if result is some(n) { @p() == n and @q() == 1 and @value() == Ratio.whole(n) } by {
+    if result is some(n) { @has_value(Ratio.whole(n), n, 1) }
+  }
+
+  if @is_whole() and @top is :small(n) { n } else { none }
+}
+
 // Returns -1, 0 or 1, as this fraction is less than, equal to or greater than the other.
 pub fn Fraction.compare(self, other: Fraction) -> Int {
   claim result == if @below(other) { -1 } else if other.below(self) { 1 } else { 0 }

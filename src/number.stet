@@ -13,6 +13,7 @@ part products
 part rounding
 part rounding_lemmas
 part sharpness
+part small_powers
 part sums
 part taylor
 part taylor_lemmas
@@ -91,12 +92,14 @@ pub fn Number.keeping(self, count: TermCount) -> Number {
   claim result.is_cut_from(@series(), @end())
   claim result.chosen_terms == count and result.origin == @origin
   claim result.known.size == min(count, @known.size)
+  claim if count < @known.size { result.end().below(@end()) }
 
   var kept = Number.blank(@horizon, count, @origin)
   for at, term in @known {
     // What's kept lacks only the terms to come, until one is dropped.
     invariant kept.is_building(@series(), @end(), sum_of(@known[at..]))
-    invariant kept.known.size == min(count, at) and (at > count or kept.end() == @end())
+    invariant kept.known.size == min(count, at)
+    invariant if at > count { kept.end().below(@end()) } else { kept.end() == @end() }
 
     spec before = kept
     kept.append(term)

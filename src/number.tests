@@ -32,3 +32,36 @@ test "an absent coefficient is zero only where terms are known" {
   expect number.coefficient(Fraction(3, 2)) == Fraction(0)
   expect number.coefficient(Fraction(2)) fails :undecided
 }
+
+type Digit = Int where -2 <= it <= 2
+type Digits = List<Digit> where it.size <= 8
+type Few = Int where 1 <= it <= 8
+
+// `powi` keeps to its recurrence for so few terms.
+fn expect_same_power(digits: [Digit], end: Few?, count: Few, n: Few) {
+  var base = Number(1)
+  for at, digit in digits {
+    base = base.add(Number.term(Fraction(digit), Fraction(at + 1)))
+  }
+
+  if end is some(exponent) { base = base.add(Number.unknown(Fraction(exponent))) }
+  base = base.keeping(count).marked(:first)
+  expect base.multiplied_out(n, base.horizon) == base.powi(n)
+}
+
+test "multiplying out gives just what the recurrence does" (
+  digits: Digits,
+  end: Few?,
+  count: Few,
+  n: Few,
+) {
+  expect_same_power(digits, end, count, n)
+}
+
+// Terms cancel in many of these powers, so that the lower ones need more room.
+test "multiplying out knows as much as the recurrence when terms cancel" {
+  (a, b, c) = (each(-2..=2), each(-2..=2), each(-2..=2))
+  for count in 3..=6 {
+    for n in 3..=5 { expect_same_power([a, b, c], none, count, n) }
+  }
+}

@@ -54,6 +54,15 @@ pub fn Number.pow(self, exponent: Fraction) -> Number fails Problem {
     spec (before, rest) = (power, dy.total())
     proof plan.moves_on(before, weighted, rest)
     weight = weighted.exponent.sub(start.exponent)
+    if exponent.to_int() is some(n)
+        and n >= 1
+        and should_multiply_out(u, n, power.known.size, weight) {
+      proof starts_with_its_first_term(self)
+      product = @multiplied_out(n, horizon)
+      proof cut_is_power(product, self, exponent, n)
+      return product
+    }
+
     factor = Fraction(1).div(weight)
     term = weighted.scaled(factor)
     spec found = term

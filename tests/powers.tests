@@ -42,6 +42,20 @@ test "whole powers agree with the model" (a: Sample, n: SmallInt) {
   }
 }
 
+test "a small power of terms that are far apart agrees with the model" {
+  (n, count) = (each(1..=5), each(70, 1_000))
+  var truth = Series {}, base = Number(0).keeping(count)
+  for i in 1..=[70, 20, 9, 7, 6][n - 1] {
+    truth.put(i * i * i - 9, Fraction(2 * i - 5))
+    base = base.add(Number.term(Fraction(2 * i - 5), Fraction(i * i * i - 9, 6)))
+  }
+
+  (found, expected) = (base.powi(n), truth.to_the(n))
+  dropped = expected.coefficients.keys().sorted().get(count).map(sixths => Fraction(sixths, 6))
+  expect describes(found, expected)
+  expect found.unknown_from() == dropped and found.max_terms() == count
+}
+
 test "a cube root undoes a cube" (a: Sample) {
   expect describes(a.number().powi(3).pow(Fraction(1, 3)), a.truth())
 }
