@@ -99,9 +99,7 @@ proof fn values_keep_sign(a: Fraction) {
 pub fn Fraction.new(numerator: Int, denominator: Int = 1) -> Fraction {
   require denominator != 0
   claim result.is_ratio(numerator, denominator)
-  claim if denominator == 1 { result.value() == Ratio.whole(numerator) and result.q() == 1 } by {
-    result.has_value(Ratio.whole(numerator), numerator, 1)
-  }
+  claim if denominator == 1 { result.value() == Ratio.whole(numerator) and result.q() == 1 }
 
   if denominator == 1 {
     return Fraction { top: :small(numerator), bottom: :small(1) }
@@ -143,9 +141,7 @@ internal fn Fraction.is_long(self) -> Bool { @top.is_long() or @bottom.is_long()
 
 // Returns the fraction as an Int, if it is one.
 internal fn Fraction.to_int(self) -> Int? {
-  claim if result is some(n) { @p() == n and @q() == 1 and @value() == Ratio.whole(n) } by {
-    if result is some(n) { @has_value(Ratio.whole(n), n, 1) }
-  }
+  claim if result is some(n) { @p() == n and @q() == 1 and @value() == Ratio.whole(n) }
 
   if @is_whole() and @top is :small(n) { n } else { none }
 }

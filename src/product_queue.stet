@@ -158,7 +158,6 @@ proof fn start_of_total(rows: [Row], bound: Bound) {
       sum_of(row.terms).start().point(),
     ])
     prove bound.at_most(row.factor.value().times(sum_of(row.terms)).start())
-    prove bound.at_most(row.value().start())
   }
 }
 

@@ -61,6 +61,7 @@ fn sum_reduced_often(products: [Product], bulk: Fraction) -> Fraction {
 
   var sum = Fraction(0)
   for at, product in products {
+    // The sum so far lacks only the bulk.
     invariant sum.value().times(bulk.value()) == total_of(products[..at])
 
     rest = product.right.without(bulk)
@@ -76,6 +77,7 @@ fn sum_reduced_once(products: [Product], bulk: Fraction) -> Fraction {
 
   var sum = Unreduced()
   for at, product in products {
+    // The sum so far lacks only the bulk.
     invariant sum.value().times(bulk.value()) == total_of(products[..at])
 
     rest = product.right.without(bulk)

@@ -36,8 +36,6 @@ fn Number.multiplied_out(self, n: Int, limit: Horizon) -> Number {
   count = @max_terms()
   var room = count.saturating_add(1)
   loop {
-    invariant room >= count
-
     power = Number { ..copy self, chosen_terms: room }.product_of_copies(n)
     if power.known.size > count or power.horizon == limit {
       kept = Number { ..power.keeping(count), chosen_terms: @chosen_terms, origin: @origin }
@@ -53,10 +51,10 @@ fn Number.product_of_copies(self, n: Int) -> Number {
   proved require n >= 1 and not @known.is_empty()
   claim result.describes(@series().power(n)) and result.end().at_most(@limit_of_power(n))
 
-  proof starts_with_its_first_term(self)
   prove @series().power(1) == @series()
   var power = self
   for done in 1..n {
+    // Each lower power is right, though the terms that it dropped may end its knowledge early.
     invariant power.describes(@series().power(done))
     invariant power.end().at_most(@limit_of_power(done))
 
@@ -122,7 +120,6 @@ proof fn cut_is_power(power: Number, base: Number, exponent: Fraction, n: Int) {
     in_common_units([first, Ratio.whole(n).times(first), base.end().point()])
   }
 
-  prove x.power(n).agrees_with(y, power.end())
   series.agreeing_starts(x.power(n), y, power.end())
   prove x.power(n).start().below(power.end())
   prove y.leading().is_power_of(x.leading(), n, 1)

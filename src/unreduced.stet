@@ -53,11 +53,7 @@ fn Unreduced.note_factor(edit self, take factor: Whole) {
 fn Unreduced.reduce(take self) -> Fraction {
   claim result.value() == (old self).value()
 
-  for factor in @factors {
-    invariant @sum.value() == (old self).value()
-
-    @sum = @sum.cancel_primes_of(factor)
-  }
+  for factor in @factors { @sum = @sum.cancel_primes_of(factor) }
 
   @sum
 }
@@ -66,8 +62,6 @@ fn Fraction.cancel_primes_of(take self, take suspect: Whole) -> Fraction {
   claim result.value() == (old self).value()
 
   loop {
-    invariant @value() == (old self).value()
-
     common = @top.gcd(suspect).gcd(@bottom)
     if common is :small(1) { return self }
     lower = Fraction { top: @top.exact_quotient(common), bottom: @bottom.exact_quotient(common) }
