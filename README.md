@@ -144,6 +144,30 @@ for "no", whatever the constants are.
 `limit` calls its function twice on each side, so each level of nesting doubles the work. Don't save
 a number that came from the argument for a later call, as a cache would, since that may be refused.
 
+## How long it takes
+Exact coefficients grow long, and time grows a little faster than their length. These times are for a
+built program, on one core.
+
+| Calculation | Time |
+|-|-|
+| The square of a sum of 600 powers of ε that are far apart, with all 179,558 terms | 0.1 s |
+| Just above 1.00001, to the power 262,800 | 0.1 s |
+| 1.0001^7300 + ε, to the power -1 | 0.3 s |
+| 1.00001^525600, whose parts have 2.6 million digits, times itself | 0.1 s |
+| The same, times an unrelated fraction as long | 3.5 s, and 15 s at 8 million digits |
+| Multiplying by just above 1.0001, 7,300 times | 3 s, and 12 s for twice as many |
+| The limit of a loan's payment, r/(1 - (1 + r)^-10950), near 1/7300 | 3.5 s, and 8 s for twice as many days |
+
+A rate with more digits makes every coefficient longer. At 537/3650000 a day, the last two take about
+twice as long. Two kinds of calculation have a far quicker route:
+- **A loop at a strict bound.** One `powi` takes a moment. That matters most if each pass also adds
+  something, such as a deposit: five years of days then take 4 s, and ten take 30 s. For n deposits
+  of d at the rate x, write d × (xⁿ - 1)/(x - 1).
+- **A limit with long coefficients.** It works out all 16 terms, since its function may compare them.
+  Dividing that loan's payment by 1 + r, inside the limit, makes it take 12 s. With `max_terms: 2` it
+  takes 0.3 s. If the function only calculates, fewer terms can get it refused, but never answered
+  wrongly.
+
 ## What's proved
 These hold for every call that returns. A *true value* of a number is one that it could stand for:
 its known terms, plus any finite sum of terms from its `O` on. So 1 + 7ε^2 is a true value of
@@ -227,7 +251,8 @@ accepted.
 - That a call ends, and doesn't panic. Tests run the arithmetic on generated numbers, beside a slow
   model (tests/model.tests), and test/large.stet tries long series and huge coefficients.
   test/speed.stet limits the time that long fractions, their floors, roots of high degree and 200
-  terms of each Taylor series take.
+  terms of each Taylor series take. test/timed/ does so for the calculations in the table of times,
+  and for drawn ones like them.
 - That the series of `exp`, `ln`, `sin`, `cos`, `tan` and `atan` have the textbook coefficients, that a
   full one ends just at the first term that it drops, and that it's exact only at the centre.
   tests/taylor_model.tests adds up each Taylor series power by power.
@@ -238,7 +263,8 @@ accepted.
 - That a root of a fraction is found whenever there is one, and the reason given when a power is
   refused.
 - That fractions are in lowest terms. Their `==` relies on that, and so does telling an even root
-  from an odd one, or one side's limit from the other's.
+  from an odd one, or one side's limit from the other's. The gcd of long numbers is tested against
+  big's (src/gcd.tests), and long coefficients against the slow model (tests/long_coefficients.tests).
 - `limit` as a whole: that it gives an answer when it should, passes `max_terms` on, makes both sides
   agree and gives no answer from mixing. The last three are proved only for the functions that this
   package's own programs give it.
