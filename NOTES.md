@@ -45,9 +45,9 @@ None.
   3. `:no_series`, for `exp` of a positive, infinitely large number, and `tan` of any infinitely large
      one.
   4. `:irrational`, for any other ordinary part, and for `atan` of an infinitely large number.
-- Each calculation in README.md's table of times takes under 10 seconds, as do others of its size. A
-  power of a strict bound, or a small power of a long sum, takes about as long as any other way to
-  write it.
+- Each calculation in the first column of README.md's table of times takes under 10 seconds, as do
+  others of its size. A power of a strict bound takes about as long as factoring out its rate, and a
+  small power of terms that are far apart about as long as multiplying them.
 - `tan` needn't be quick beyond 200 terms.
 - A bound that was computed from a limit's argument counts as computed from it.
 - `floor` and `ceil` never fail, and their result has the argument's count of terms. It's an exact
