@@ -75,6 +75,13 @@ test "min and max return one operand with its own count" {
   expect low.max(high).max_terms() == 5 and high.max(low).max_terms() == 5
 }
 
+test "min and max lose a chosen count if they return the other operand" {
+  (chosen, divisor) = (Number.epsilon().keeping(40), polynomial([1, -1]))
+  (larger, smaller) = (chosen.max(Number(1)).div(divisor), chosen.min(Number(1)).div(divisor))
+  expect larger.terms().size == 16 and larger.unknown_from() == Fraction(16)
+  expect smaller.terms().size == 40 and smaller.unknown_from() == Fraction(41)
+}
+
 test "a limit keeps 16 terms unless it's told otherwise" {
   point = Fraction(2)
   approach = each(Approach.near(point), :above(point), :below(point), :infinity, :negative_infinity)

@@ -44,6 +44,19 @@ test "a quotient by an exponential has to be written as a product" {
   expect limit(:infinity, x => x.mul(x.neg().exp())) == :finite(Fraction(0))
 }
 
+test "a branch on an undecided order fails with is_less, but can mislead with compare" {
+  (zero, yes) = (Number(0), Number(1))
+  expect limit(:infinity, x => if zero.is_less(x.neg().exp()) {
+    yes
+  } else {
+    zero
+  }) fails :undecided
+
+  // The true limit is 1.
+  misled = limit(:infinity, x => if zero.compare(x.neg().exp()) is :less { yes } else { zero })
+  expect misled == :finite(Fraction(0))
+}
+
 // Functions that the package can only bound as t goes to 0 from above.
 type Bounded =
   | sine         // sin(1/t)

@@ -11,6 +11,11 @@ test "an argument can go to either infinity" {
   expect limit(:negative_infinity, x => x.mul(x).add(x).sqrt().div(x)) == :finite(Fraction(-1))
 }
 
+test "a limit that needs an irrational coefficient on the way is refused" {
+  expect limit(:infinity, x => Number(4).mul(x).sqrt().div(x)) == :finite(Fraction(0))
+  expect limit(:infinity, x => Number(2).mul(x).sqrt().div(x)) fails :irrational
+}
+
 test "each side has a limit of its own" {
   zero = Fraction(0)
   expect "{limit(:above(zero), x => x.powi(-1))}" == "∞"

@@ -1,6 +1,7 @@
 // Arithmetic takes other routes once coefficients have thousands of bits.
 
 import infinitesimal { Fraction, Number }
+import ./helpers { polynomial, power }
 import ./model { Series, SmallInt, describes }
 
 // With c a long fraction, these are the coefficients of ε^0, ε^1 and so on. A divisor's are mostly
@@ -46,4 +47,14 @@ test "long coefficients agree with the model" (a: Coefficients, b: Coefficients)
 test "a quotient whose denominators are nearly powers agrees with the model" {
   multiples = [-1, 2, 0, -3].map(of_long => Coefficient { plain: none, of_long })
   expect_model(truth(multiples), truth([Coefficient { plain: 1, of_long: -1 }] + multiples))
+}
+
+test "a series and a root of long coefficients are exact" {
+  c = Number(21, 20).powi(1_000)
+  angle = c.mul(polynomial([0, 1, 1])).keeping(3)
+  expected = angle.sub(c.powi(3).div(Number(3)).mul(power(3)))
+  expect angle.atan().terms() == expected.terms() and angle.atan().unknown_from() == Fraction(4)
+
+  root = c.mul(polynomial([1, 1])).add(power(2))
+  expect root.powi(2).sqrt().compare(root) == :equal
 }

@@ -1,6 +1,6 @@
 import big { Integer }
 import infinitesimal { Fraction, Number }
-import ./helpers { power }
+import ./helpers { polynomial, power, unknown }
 import ./model { Sample, describes }
 
 // 1 + O(ε)
@@ -78,6 +78,12 @@ test "min, max and abs agree with the model" (a: Sample, b: Sample) {
   expect describes(a.number().min(b.number()), low)
   expect describes(a.number().max(b.number()), high)
   expect describes(a.number().sub(b.number()).abs(), high.minus(low))
+}
+
+test "if the order is undecided, min and max return the operand that knows less" {
+  finer = polynomial([1, 1]).add(unknown(3))
+  (a, b) = each((finer, roughly_one()), (roughly_one(), finer))
+  expect "{a.min(b)}" == "1 + O(ε)" and "{a.max(b)}" == "1 + O(ε)"
 }
 
 test "an ordinary part agrees with the model" (a: Sample) {

@@ -56,6 +56,19 @@ test "a small power of terms that are far apart agrees with the model" {
   expect found.unknown_from() == dropped and found.max_terms() == count
 }
 
+// The 8th power is the highest that's multiplied out.
+test "a power of terms that are far apart is cut off alike by both methods" {
+  var base = Number(0).keeping(100)
+  for i in 1..=5 { base = base.add(power(i * i * i)) }
+
+  (n, start, end) = each(
+    (8, "ε^8 + 8ε^15 + 28ε^22 + ", " + 336ε^202 + O(ε^204)"),
+    (9, "ε^9 + 9ε^16 + 36ε^23 + ", " + 1512ε^192 + O(ε^194)"),
+  )
+  found = base.powi(n)
+  expect found.terms().size == 100 and "{found}".starts_with(start) and "{found}".ends_with(end)
+}
+
 test "a cube root undoes a cube" (a: Sample) {
   expect describes(a.number().powi(3).pow(Fraction(1, 3)), a.truth())
 }

@@ -19,6 +19,12 @@ test "undoing an endless quotient doesn't claim to be exact" {
   expect back.compare(Number(1)) == :undecided
 }
 
+test "equal endless quotients are undecided, though their cross products are equal" {
+  (a, b, c, d) = (polynomial([2, 1]), polynomial([3, 1]), polynomial([4, 2]), polynomial([6, 2]))
+  expect a.div(b).compare(c.div(d)) == :undecided
+  expect a.mul(d).compare(b.mul(c)) == :equal
+}
+
 test "a quotient knows as much as its operands allow" {
   expect "{Number(1).div(polynomial([0, 1, 1]).add(unknown(3)))}" == "ε^-1 - 1 + O(ε)"
   expect "{unknown(3).div(power(1))}" == "O(ε^2)"

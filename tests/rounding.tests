@@ -59,6 +59,12 @@ test "a whole number that the known terms don't settle isn't guessed" {
   expect rounded(unknown(-2)) == "O(ε^-2), O(ε^-2)"
 }
 
+test "a floor can lose its whole value" {
+  five = Number(5).div(polynomial([1, -1])).mul(polynomial([1, -1]))
+  expect "{five}" == "5 + O(ε^16)" and "{five.floor()}" == "O(1)"
+  expect five.floor().compare(Number(100)) == :undecided
+}
+
 test "infinitely large terms stay as they are, and nothing is known beyond them" {
   expect rounded(omega) == "ε^-1 + O(1), ε^-1 + O(1)"
   expect "{polynomial([7, 1]).sub(omega).div(Number(2)).floor()}" == "-(1/2)ε^-1 + O(1)"
