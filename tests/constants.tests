@@ -2,11 +2,7 @@
 
 import infinitesimal { Approach, Fraction, Limit, Number, Problem, limit }
 import ./formulas { Binary, Elementary, Unary, as_number }
-import ./helpers { unknown }
-
-const epsilon: Number = Number.epsilon()
-const above_zero: Approach = :above(Fraction(0))
-const near_zero: Approach = :near(Fraction(0))
+import ./helpers { OutOfDomain, above_zero, epsilon, near_zero, one, unknown }
 
 // The slope of x².
 fn slope(x: Number) -> Number fails Problem {
@@ -37,7 +33,6 @@ test "an inner limit that uses the outer argument is refused" {
 }
 
 test "an inner limit that leaves the outer argument alone is answered" {
-  one = Number(1)
   outer = limit(:near(Fraction(2)), x => {
     x.mul(as_number(limit(:near(Fraction(1)), y => y.powi(3).sub(one).div(y.sub(one)))))
   })
@@ -125,7 +120,6 @@ test "a bound counts as computed from the argument only if it was" {
 
 test "a floor or a ceiling counts as computed from the argument only if it was" {
   call = each(Unary.floor, :ceil)
-  one = Number(1)
   expect limit(above_zero, x => x.mul(call.apply(one.div(x)))) == :finite(Fraction(1))
   expect limit(above_zero, x => x.mul(call.apply(one.div(epsilon)))) fails :not_ordinary
   expect limit(above_zero, x => x.mul(call.apply(one.div(x.add(epsilon))))) fails :not_ordinary
@@ -156,8 +150,6 @@ test "mixing that the value doesn't come from is harmless" {
 
   expect found == :finite(Fraction(0))
 }
-
-data OutOfDomain {}
 
 test "the function's own failure is passed on, even after mixing" {
   expect limit(above_zero, x => Number(1).div(x.sub(epsilon))) fails :division_by_zero

@@ -2,7 +2,7 @@
 
 import infinitesimal { Approach, Fraction, Number, limit }
 import ./formulas { Elementary }
-import ./helpers { polynomial, unknown }
+import ./helpers { after_cancelling, epsilon, near_zero, omega, one, polynomial, unknown }
 
 // One number of each kind that the arithmetic treats apart. Nobody has chosen its count.
 fn of_each_kind() -> Number { each(Number(0), unknown(2), Number(8), polynomial([1, 1])) }
@@ -50,10 +50,15 @@ test "a result of one operand has that operand's count" {
 
 test "an exponential, a logarithm or a trigonometric function has its argument's count" {
   count: Int? = each(none, 3, 40)
-  (omega, near_one) = (Number.omega(), polynomial([1, 1]))
-  a = each(Number(0), Number(1), Number.epsilon(), near_one, omega, omega.neg(), unknown(0))
+  near_one = polynomial([1, 1])
+  a = each(Number(0), Number(1), epsilon, near_one, omega, omega.neg(), unknown(0))
   result = each(Elementary.all).apply(with_count(a, count)) catch _ { return }
   expect chosen_count(result) == count
+}
+
+test "a sum keeps 16 terms unless an operand chose, and records one that it drops" {
+  expect one.add(one).max_terms() == 16
+  expect "{one.keeping(1).add(epsilon)}" == "1 + O(ε)"
 }
 
 test "a product keeps as many terms as its second operand chose" {
@@ -76,7 +81,7 @@ test "min and max return one operand with its own count" {
 }
 
 test "min and max lose a chosen count if they return the other operand" {
-  (chosen, divisor) = (Number.epsilon().keeping(40), polynomial([1, -1]))
+  (chosen, divisor) = (epsilon.keeping(40), polynomial([1, -1]))
   (larger, smaller) = (chosen.max(Number(1)).div(divisor), chosen.min(Number(1)).div(divisor))
   expect larger.terms().size == 16 and larger.unknown_from() == Fraction(16)
   expect smaller.terms().size == 40 and smaller.unknown_from() == Fraction(41)
@@ -89,15 +94,7 @@ test "a limit keeps 16 terms unless it's told otherwise" {
   expect limit(approach, x => Number(x.max_terms()), max_terms: 40) == :finite(Fraction(40))
 }
 
-// (1/(1 - x) - 1 - x - … - x^(n-1)) / x^n, in which the first n terms cancel.
-fn after_cancelling(x: Number, n: Int) -> Number {
-  var rest = Number(1).div(Number(1).sub(x))
-  for i in 0..n { rest = rest.sub(x.powi(i)) }
-  rest.div(x.powi(n))
-}
-
 test "a limit survives the loss of 15 terms by default, but not of 16" {
-  zero = Approach.near(Fraction(0))
-  expect limit(zero, x => after_cancelling(x, 15)) == :finite(Fraction(1))
-  expect limit(zero, x => after_cancelling(x, 16)) fails :undecided
+  expect limit(near_zero, x => after_cancelling(x, 15)) == :finite(Fraction(1))
+  expect limit(near_zero, x => after_cancelling(x, 16)) fails :undecided
 }

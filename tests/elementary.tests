@@ -1,10 +1,7 @@
 // Examples of exponentials, logarithms and trigonometry. taylor_model.tests tries generated ones.
 
 import infinitesimal { Fraction, Number, Problem }
-import ./helpers { polynomial, power, unknown }
-
-const epsilon: Number = Number.epsilon()
-const omega: Number = Number.omega()
+import ./helpers { epsilon, omega, polynomial, power, unknown }
 
 test "a series keeps as many terms as its argument, and ends at the first that it drops" {
   x = epsilon.keeping(3)
@@ -31,7 +28,7 @@ test "exponents that are far apart cost no more than the terms that are kept" {
 
 test "a result is exact at the centre" {
   zero = Number(0)
-  for one in [zero.exp(), zero.cos()] { expect one.compare(Number(1)) == :equal }
+  for result in [zero.exp(), zero.cos()] { expect result.compare(Number(1)) == :equal }
   for result in [zero.sin(), zero.tan(), zero.atan(), Number(1).ln()] {
     expect result.compare(zero) == :equal
   }

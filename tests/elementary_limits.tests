@@ -2,10 +2,7 @@
 // real functions.
 
 import infinitesimal { Approach, Fraction, Limit, Number, Problem, limit }
-
-const one: Number = Number(1)
-const near_zero: Approach = :near(Fraction(0))
-const above_zero: Approach = :above(Fraction(0))
+import ./helpers { above_zero, near_zero, one }
 
 test "a series settles a ratio that would be zero over zero" {
   expect "{limit(near_zero, x => x.sin().div(x))}" == "1"
@@ -45,15 +42,11 @@ test "a quotient by an exponential has to be written as a product" {
 }
 
 test "a branch on an undecided order fails with is_less, but can mislead with compare" {
-  (zero, yes) = (Number(0), Number(1))
-  expect limit(:infinity, x => if zero.is_less(x.neg().exp()) {
-    yes
-  } else {
-    zero
-  }) fails :undecided
+  zero = Number(0)
+  expect limit(:infinity, x => Number(Int(zero.is_less(x.neg().exp())))) fails :undecided
 
   // The true limit is 1.
-  misled = limit(:infinity, x => if zero.compare(x.neg().exp()) is :less { yes } else { zero })
+  misled = limit(:infinity, x => Number(Int(zero.compare(x.neg().exp()) is :less)))
   expect misled == :finite(Fraction(0))
 }
 

@@ -1,7 +1,7 @@
 import infinitesimal { Approach, Fraction, Number, limit }
+import ./helpers { OutOfDomain, after_cancelling, near_zero, one }
 
 test "a ratio that would be zero over zero has a value" {
-  one = Number(1)
   expect limit(:near(Fraction(1)), x => x.powi(3).sub(one).div(x.sub(one))) == :finite(Fraction(3))
   expect "{limit(:near(Fraction(4)), x => x.sqrt().sub(Number(2)).div(x.sub(Number(4))))}" == "1/4"
 }
@@ -26,18 +26,10 @@ test "each side has a limit of its own" {
   expect limit(:near(zero), x => x.abs()) == :finite(zero)
 }
 
-// (1/(1 - x) - 1 - x) / x², in which the first two terms cancel.
-fn cancelling(x: Number) -> Number {
-  one = Number(1)
-  one.div(one.sub(x)).sub(one).sub(x).div(x.mul(x))
-}
-
 test "a limit is undecided until enough terms are kept" {
-  expect limit(:near(Fraction(0)), cancelling, max_terms: each(1, 2)) fails :undecided
-  expect limit(:near(Fraction(0)), cancelling, max_terms: 3) == :finite(Fraction(1))
+  expect limit(near_zero, x => after_cancelling(x, 2), max_terms: each(1, 2)) fails :undecided
+  expect limit(near_zero, x => after_cancelling(x, 2), max_terms: 3) == :finite(Fraction(1))
 }
-
-data OutOfDomain {}
 
 test "the function's own failure is passed on" {
   expect limit(:infinity, x => if x.is_less(Number(9)) {

@@ -20,17 +20,8 @@ fn truth(coefficients: [Coefficient]) -> Series {
   series
 }
 
-fn number(series: Series) -> Number {
-  var sum = Number(0).keeping(6)
-  for sixths, coefficient in series.coefficients {
-    sum = sum.add(Number.term(coefficient, Fraction(sixths, 6)))
-  }
-
-  sum
-}
-
 fn expect_model(x: Series, y: Series) {
-  (a, b) = (number(x), number(y))
+  (a, b) = (x.number(6), y.number(6))
   expect describes(a.mul(b), x.times(y))
   expect describes(a.powi(3), x.to_the(3))
   if b.terms().is_empty() { return }

@@ -3,7 +3,7 @@
 // A Sample is a number together with a true value that it could stand for, unknown terms included.
 // Whatever the package says about the numbers has to hold of those true values.
 
-import infinitesimal { Fraction, Number, Order }
+import infinitesimal { Fraction, Number, Order, TermCount }
 
 // Each coefficient that isn't zero, by its exponent in sixths.
 pub data Series { coefficients: Map<Int, Fraction> = Map() }
@@ -60,6 +60,28 @@ pub fn Series.over(self, divisor: Series, count: Int) -> Series {
 pub fn Series.sign(self) -> Order {
   leading = @coefficients.keys().min() else return :equal
   if @at(leading).sign() < 0 { :less } else { :greater }
+}
+
+// The series as a number that keeps `count` terms.
+pub fn Series.number(self, count: TermCount) -> Number {
+  var sum = Number(0).keeping(count)
+  for sixths, coefficient in @coefficients {
+    sum = sum.add(Number.term(coefficient, Fraction(sixths, 6)))
+  }
+
+  sum
+}
+
+pub fn known_terms(number: Number) -> Series {
+  var series = Series {}
+  for term in number.terms() { series.put(in_sixths(term.exponent), term.coefficient) }
+  series
+}
+
+pub fn in_sixths(exponent: Fraction) -> Int {
+  sixths = exponent.mul(Fraction(6))
+  expect sixths.is_whole()
+  sixths.numerator().to_int() else panic("exponents are small")
 }
 
 // Whether the number lists exactly the terms that the true value has before its knowledge ends.

@@ -1,6 +1,6 @@
 import infinitesimal { Fraction, Number }
-import ./helpers { polynomial, power, unknown }
-import ./model { Sample, Series, SmallInt, describes }
+import ./helpers { one, polynomial, power, unknown }
+import ./model { Sample, Series, SmallInt, describes, known_terms }
 
 test "a root follows the binomial series" {
   expect "{polynomial([1, 1]).keeping(4).sqrt()}" == "1 + (1/2)ε - (1/8)ε^2 + (1/16)ε^3 + O(ε^4)"
@@ -37,20 +37,16 @@ test "whole powers agree with the model" (a: Sample, n: SmallInt) {
     expect describes(a.number().powi(n), a.truth().to_the(n))
   } else if not a.number().terms().is_empty() {
     inverse = a.number().powi(n)
-    one = a.truth().to_the(0)
-    expect describes(inverse, one.over(a.truth().to_the(-n), inverse.terms().size + 1))
+    expect describes(inverse, known_terms(one).over(a.truth().to_the(-n), inverse.terms().size + 1))
   }
 }
 
 test "a small power of terms that are far apart agrees with the model" {
   (n, count) = (each(1..=5), each(70, 1_000))
-  var truth = Series {}, base = Number(0).keeping(count)
-  for i in 1..=[70, 20, 9, 7, 6][n - 1] {
-    truth.put(i * i * i - 9, Fraction(2 * i - 5))
-    base = base.add(Number.term(Fraction(2 * i - 5), Fraction(i * i * i - 9, 6)))
-  }
+  var truth = Series {}
+  for i in 1..=[70, 20, 9, 7, 6][n - 1] { truth.put(i * i * i - 9, Fraction(2 * i - 5)) }
 
-  (found, expected) = (base.powi(n), truth.to_the(n))
+  (found, expected) = (truth.number(count).powi(n), truth.to_the(n))
   dropped = expected.coefficients.keys().sorted().get(count).map(sixths => Fraction(sixths, 6))
   expect describes(found, expected)
   expect found.unknown_from() == dropped and found.max_terms() == count
@@ -77,21 +73,10 @@ type Degree = Int where 2 <= it <= 4
 
 test "a root's known terms multiply back to its base" (a: Sample, degree: Degree) {
   base = Number(1).add(a.number().mul(power(2)))
-  truth = known_terms(Number(1)).plus(a.truth().times(known_terms(power(2))))
+  truth = known_terms(one).plus(a.truth().times(known_terms(power(2))))
   root = base.pow(Fraction(1, degree))
 
   // The root leads with 1, so its first wrong or missing term is the first term of this error.
   error = known_terms(root).to_the(degree).minus(truth)
   expect describes(root.sub(root), error)
-}
-
-fn known_terms(number: Number) -> Series {
-  var series = Series {}
-  for term in number.terms() {
-    sixths = term.exponent.mul(Fraction(6))
-    expect sixths.is_whole()
-    series.put(sixths.numerator().to_int() else panic("exponents are small"), term.coefficient)
-  }
-
-  series
 }

@@ -29,14 +29,12 @@ test "products agree with the model" (a: Sample, b: Sample) {
 
 test "long products with uneven exponents agree with the model" {
   var x = Series {}, y = Series {}
-  var a = Number(0).keeping(900), b = Number(0).keeping(900)
   for n in 1..=30 {
     x.put(n * n, Fraction(n))
-    a = a.add(Number.term(Fraction(n), Fraction(n * n, 6)))
     y.put(7 * n - 40, Fraction(1, n))
-    b = b.add(Number.term(Fraction(1, n), Fraction(7 * n - 40, 6)))
   }
 
+  (a, b) = (x.number(900), y.number(900))
   product = a.mul(b)
   expect product.is_exact() and describes(product, x.times(y))
   expect product.div(b).compare(a) == :equal

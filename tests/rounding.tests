@@ -1,9 +1,6 @@
 import infinitesimal { Fraction, Number }
-import ./helpers { polynomial, power, unknown }
+import ./helpers { epsilon, omega, polynomial, power, unknown }
 import ./model { Sample, Series, describes }
-
-const epsilon: Number = Number.epsilon()
-const omega: Number = Number.omega()
 
 // The floor and the ceiling. One that isn't exact prints with an O.
 fn rounded(number: Number) -> Text { "{number.floor()}, {number.ceil()}" }

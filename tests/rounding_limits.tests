@@ -2,10 +2,9 @@
 
 import infinitesimal { Approach, Fraction, Number, limit }
 import ./formulas { Unary }
+import ./helpers { near_zero, one }
 
-const one: Number = Number(1)
 const two: Fraction = Fraction(2)
-const near_zero: Approach = :near(Fraction(0))
 
 test "a step has a limit from each side" {
   expect "{limit(:above(two), x => x.floor())}" == "2"

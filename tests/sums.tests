@@ -13,15 +13,6 @@ test "unknown terms swallow smaller ones, and never cancel" {
   expect "{rough.sub(rough)}" == "O(ε)"
 }
 
-test "a chosen count beats the default, and the larger of two choices wins" {
-  one = Number(1)
-  expect one.add(one).max_terms() == 16
-  expect one.add(one.keeping(3)).max_terms() == 3
-  expect one.keeping(40).add(one).max_terms() == 40
-  expect one.keeping(3).add(one.keeping(5)).max_terms() == 5
-  expect "{one.keeping(1).add(Number.epsilon())}" == "1 + O(ε)"
-}
-
 test "sums and differences agree with the model" (a: Sample, b: Sample) {
   expect describes(a.number(), a.truth())
   expect describes(a.number().add(b.number()), a.truth().plus(b.truth()))

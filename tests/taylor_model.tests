@@ -2,8 +2,8 @@
 
 import infinitesimal { Fraction, Number }
 import ./formulas { Elementary }
-import ./helpers { power, unknown }
-import ./model { Sample, Series, describes }
+import ./helpers { one, power, unknown }
+import ./model { Sample, Series, describes, in_sixths, known_terms }
 
 fn one_over_factorial(n: Int) -> Fraction {
   if n == 0 { Fraction(1) } else { one_over_factorial(n - 1).div(Fraction(n)) }
@@ -58,10 +58,6 @@ fn reach(call: Elementary, u: Number) -> Fraction? {
   if call is :cos { end.add(u.terms().first()?.exponent else end) } else { end }
 }
 
-fn in_sixths(exponent: Fraction) -> Int {
-  exponent.mul(Fraction(6)).numerator().to_int() else panic("exponents are small")
-}
-
 // Checks a call on its centre plus an infinitesimal, one of whose true values is given.
 fn check_series(call: Elementary, offset: Number, truth: Series) {
   centre = Number(if call is :ln { 1 } else { 0 })
@@ -88,27 +84,23 @@ fn check_series(call: Elementary, offset: Number, truth: Series) {
 type Shift = Int where 7 <= it <= 12
 
 test "each series agrees with the model" (a: Sample, shift: Shift) {
-  step = Series { coefficients: Map.of_pairs([(Int(shift), Fraction(1))]) }
+  step = power(shift, 6)
   for call in Elementary.all {
-    check_series(call, a.number().mul(power(shift, 6)), a.truth().times(step))
+    check_series(call, a.number().mul(step), a.truth().times(known_terms(step)))
   }
 }
 
 // Each argument is the start of a series that the call undoes, so the result's next terms cancel.
 test "a series agrees with the model where many of its terms cancel" {
-  (one, count) = (Number(1), each(1..=7))
+  count = each(1..=7)
   x = power(1, each(1, 2)).keeping(count + 1)
   arcsine = x.div(one.sub(x.mul(x)).sqrt()).atan()
   for inner in [one.add(x).ln(), x.exp().sub(one), arcsine, x.tan(), x.atan()] {
-    var u = Number(0), truth = Series {}
-    for term in inner.terms().first_items(count) {
-      u = u.add(Number.term(term.coefficient, term.exponent))
-      truth.put(in_sixths(term.exponent), term.coefficient)
-    }
-
+    truth = known_terms(inner.keeping(count))
+    u = truth.number(count)
     for call in Elementary.all {
-      check_series(call, u.keeping(count), truth)
-      check_series(call, u.add(unknown(12)).keeping(count), truth)
+      check_series(call, u, truth)
+      check_series(call, u.add(unknown(12)), truth)
     }
   }
 }
