@@ -250,9 +250,9 @@ accepted.
 ## What's only tested
 - That a call ends, and doesn't panic. Tests run the arithmetic on generated numbers, beside a slow
   model (tests/model.tests), and test/large.stet tries long series and huge coefficients.
-  test/speed.stet limits the time that long fractions, their floors, roots of high degree and 200
-  terms of each Taylor series take. test/timed/ does so for the calculations in the table of times,
-  and for drawn ones like them.
+  test/timed/ limits the time that long fractions, their floors, roots of high degree and 200
+  terms of each Taylor series take. It does so too for the calculations in the table of times, and
+  for drawn ones like them.
 - That the series of `exp`, `ln`, `sin`, `cos`, `tan` and `atan` have the textbook coefficients, that a
   full one ends just at the first term that it drops, and that it's exact only at the centre.
   tests/taylor_model.tests adds up each Taylor series power by power.

@@ -1,11 +1,9 @@
 #!/bin/sh
-# Runs the programs in timed/. They're built first, since their limits are for optimized code.
+# Runs the program in timed/. It's built first, since its limits are for optimized code.
 set -eu
 
 built=$(mktemp -d)
 trap 'rm -rf "$built"' EXIT
 
-for name in examples routes; do
-  stet build "test/timed/$name.stet" -o "$built/$name"
-  "$built/$name"
-done
+stet build test/timed/main.stet -o "$built/timed"
+"$built/timed"
