@@ -9,7 +9,7 @@ import ./math/ratio { Ratio, in_common_units }
 import ./problem { Problem }
 import ./whole { Whole }
 
-// A fraction is kept in lowest terms, so `==` compares values.
+// Every Fraction is in lowest terms, so `==` compares values. A sum that isn't yet is an Unreduced.
 //
 // The gcd of two long numbers is slow, so arithmetic doesn't reduce its whole result. Its operands
 // are in lowest terms, and it cancels only where that leaves room for a common factor.
@@ -216,17 +216,13 @@ pub fn Fraction.mul(self, other: Fraction) -> Fraction {
   }
 
   // Each numerator can only cancel with the other's denominator, and not if that's also its own.
-  if @bottom == other.bottom { return @mul_parts(other) }
-  reduced(@top, other.bottom).mul_parts(reduced(other.top, @bottom))
+  if @bottom == other.bottom { return @mul_coprime(other) }
+  reduced(@top, other.bottom).mul_coprime(reduced(other.top, @bottom))
 }
 
-// Multiplies without cancelling anything.
-inline fn Fraction.mul_parts(self, other: Fraction) -> Fraction {
+// Multiplies two fractions that have nothing to cancel, so the product is in lowest terms too.
+inline fn Fraction.mul_coprime(self, other: Fraction) -> Fraction {
   claim result.p() == @p() * other.p() and result.q() == @q() * other.q()
-  claim result.value() == @value().times(other.value()) by {
-    parts_of_values(self, other)
-    result.has_value(@value().times(other.value()), result.p(), result.q())
-  }
 
   Fraction { top: @top.mul(other.top), bottom: @bottom.mul(other.bottom) }
 }

@@ -2,46 +2,67 @@
 
 part of fraction
 
+// The sum is top/bottom. Those may share a factor, so they aren't a Fraction until `reduce`.
+//
 // Each prime of the denominator divides one of `factors`, so only those are searched for what
 // cancels. If the denominator is nearly a power, they're together far shorter than it is.
-//
-// `sum` is the one Fraction that needn't be in lowest terms, so only `reduce` may give it out.
-type Unreduced { sum: Fraction, factors: List<Whole> }
+type Unreduced { top: Whole, bottom: Whole, factors: List<Whole> }
+  claim @bottom.value() > 0
 
-spec fn Unreduced.value(self) -> Ratio { @sum.value() }
+spec fn Unreduced.p(self) -> Int { @top.value() }
+spec fn Unreduced.q(self) -> Int { @bottom.value() }
+spec fn Unreduced.value(self) -> Ratio { Ratio.of(@p(), @q()) }
 
 fn Unreduced.new() -> Unreduced {
-  claim result.value() == Ratio.zero()
+  claim result.value() == Ratio.zero() by { result.has_value(Ratio.zero(), 0, 1) }
 
-  Unreduced { sum: Fraction(0), factors: [] }
+  Unreduced { top: :small(0), bottom: :small(1), factors: [] }
 }
 
 // Adds left × right.
 fn Unreduced.add(edit self, left: Fraction, right: Fraction) {
-  claim @value() == (old self).value().plus(left.value().times(right.value()))
+  spec before = (old self).value()
+  spec product = left.value().times(right.value())
+  spec p = left.p() * right.p()
+  spec q = left.q() * right.q()
 
-  product = left.mul_parts(right)
-  (mine, theirs) = @sum.bottom.cofactors(product.bottom)
-  sum = Fraction {
-    top: @sum.top.mul(theirs).add(product.top.mul(mine)),
-    bottom: product.bottom.mul(mine),
+  claim @value() == before.plus(product) by {
+    parts_of_values(left, right)
+    ratio.operations_by_parts(before, (old self).p(), (old self).q(), product, p, q)
+    @has_value(before.plus(product), (old self).p() * q + p * (old self).q(), (old self).q() * q)
   }
 
-  proof sum.is_sum_of(@sum, product)
-  @sum = sum
+  (top, bottom) = (left.top.mul(right.top), left.bottom.mul(right.bottom))
+  (mine, theirs) = @bottom.cofactors(bottom)
+  @top = @top.mul(theirs).add(top.mul(mine))
+  @bottom = bottom.mul(mine)
   @note_factor(theirs)
 }
 
 fn Unreduced.scale(edit self, factor: Fraction) {
-  claim @value() == (old self).value().times(factor.value())
+  spec before = (old self).value()
 
-  @sum = @sum.mul_parts(factor)
+  claim @value() == before.times(factor.value()) by {
+    parts_of_values(factor, factor)
+    ratio.operations_by_parts(
+      before,
+      (old self).p(),
+      (old self).q(),
+      factor.value(),
+      factor.p(),
+      factor.q(),
+    )
+    @has_value(before.times(factor.value()), @p(), @q())
+  }
+
+  @top = @top.mul(factor.top)
+  @bottom = @bottom.mul(factor.bottom)
   @note_factor(factor.bottom)
 }
 
 // Records a new factor of the denominator, without any bulk that's on record already.
 fn Unreduced.note_factor(edit self, take factor: Whole) {
-  claim @value() == (old self).value()
+  claim @p() == (old self).p() and @q() == (old self).q()
 
   for known in @factors {
     factor = factor.exact_quotient(factor.shared_bulk(known, factor))
@@ -51,24 +72,35 @@ fn Unreduced.note_factor(edit self, take factor: Whole) {
 }
 
 fn Unreduced.reduce(take self) -> Fraction {
-  claim result.value() == (old self).value()
+  claim result.value() == (old self).value() by {
+    result.has_value((old self).value(), result.p(), result.q())
+  }
 
-  for factor in @factors { @sum = @sum.cancel_primes_of(factor) }
+  for factor in copy @factors { @cancel_primes_of(factor) }
 
-  @sum
+  Fraction { top: @top, bottom: @bottom }
 }
 
-fn Fraction.cancel_primes_of(take self, take suspect: Whole) -> Fraction {
-  claim result.value() == (old self).value()
+fn Unreduced.cancel_primes_of(edit self, take suspect: Whole) {
+  claim @value() == (old self).value()
 
   loop {
     common = @top.gcd(suspect).gcd(@bottom)
-    if common is :small(1) { return self }
-    lower = Fraction { top: @top.exact_quotient(common), bottom: @bottom.exact_quotient(common) }
-    proof lower.has_value(@value(), @p(), @q())
-    self = lower
+    if common is :small(1) { return }
+    spec before = self
+    @top = @top.exact_quotient(common)
+    @bottom = @bottom.exact_quotient(common)
+    proof @has_value(before.value(), before.p(), before.q())
 
     // A prime may cancel more often than it divides the factor.
     suspect = common.mul(common)
   }
+}
+
+proof fn Unreduced.has_value(self, value: Ratio, p: Int, q: Int) {
+  require q != 0, @p() * q == p * @q(), value.is_ratio(p, q)
+  claim @value() == value
+
+  ratio.same_ratio(@value(), @p(), @q(), p, q)
+  ratio.equal_by_parts(@value(), value, p, q)
 }
