@@ -1,10 +1,12 @@
 // Exact fractions of any size, which are the coefficients and the exponents of terms.
 
 part fraction_powers
+part long_fractions
 part product_sums
 part unreduced
 
 import big { Integer }
+import ./gcd
 import ./math/ratio { Ratio, in_common_units }
 import ./problem { Problem }
 import ./whole { Whole }
@@ -13,6 +15,7 @@ import ./whole { Whole }
 //
 // The gcd of two long numbers is slow, so arithmetic doesn't reduce its whole result. Its operands
 // are in lowest terms, and it cancels only where that leaves room for a common factor.
+// long_fractions.stet explains the other shortcuts.
 pub type Fraction { top: Whole, bottom: Whole }
   claim @bottom.value() > 0
 
@@ -137,8 +140,6 @@ pub fn Fraction.is_zero(self) -> Bool {
 
 pub fn Fraction.is_whole(self) -> Bool { @bottom is :small(1) }
 
-internal fn Fraction.is_long(self) -> Bool { @top.is_long() or @bottom.is_long() }
-
 // Returns the fraction as an Int, if it is one.
 internal fn Fraction.to_int(self) -> Int? {
   claim if result is some(n) { @p() == n and @q() == 1 and @value() == Ratio.whole(n) }
@@ -194,8 +195,8 @@ pub fn Fraction.add(self, other: Fraction) -> Fraction {
   common = @bottom.gcd(other.bottom)
   (mine, theirs) = (@bottom.exact_quotient(common), other.bottom.exact_quotient(common))
 
-  // A factor that the numerators share can't, and without it they may be short.
-  bulk = @top.shared_bulk(other.top, instead_of: common)
+  // The numerators' bulk can't, so it's left out of a long gcd with that factor.
+  bulk = shared_bulk(@top, other.top, common.bit_length())
   (left, right) = (@top.exact_quotient(bulk), other.top.exact_quotient(bulk))
   sum = reduced(left.mul(theirs).add(right.mul(mine)), common)
   Fraction { top: sum.top.mul(bulk), bottom: sum.bottom.mul(mine).mul(theirs) }
@@ -225,29 +226,6 @@ inline fn Fraction.mul_coprime(self, other: Fraction) -> Fraction {
   claim result.p() == @p() * other.p() and result.q() == @q() * other.q()
 
   Fraction { top: @top.mul(other.top), bottom: @bottom.mul(other.bottom) }
-}
-
-// The bulk that all the numerators share, over the one that all the denominators do.
-internal fn bulk_of(fractions: [Fraction]) -> Fraction {
-  var bulk = fractions.first() else return Fraction(1)
-  for fraction in fractions[1..] {
-    bulk = Fraction {
-      top: fraction.top.shared_bulk(bulk.top, instead_of: bulk.top),
-      bottom: fraction.bottom.shared_bulk(bulk.bottom, instead_of: bulk.bottom),
-    }
-  }
-
-  bulk
-}
-
-// Divides by a fraction whose parts are known to be factors of this one's.
-internal fn Fraction.without(self, bulk: Fraction) -> Fraction {
-  claim result.value().times(bulk.value()) == @value() by {
-    parts_of_values(result, bulk)
-    @has_value(result.value().times(bulk.value()), @p(), @q())
-  }
-
-  Fraction { top: @top.exact_quotient(bulk.top), bottom: @bottom.exact_quotient(bulk.bottom) }
 }
 
 pub fn Fraction.div(self, other: Fraction) -> Fraction fails Problem {

@@ -1,6 +1,6 @@
 // Sums of products of fractions, which is what each coefficient of a product, a quotient or a power
-// is. A gcd of long numbers costs as much as dozens of multiplications, so products of long
-// fractions are put off, and then added up together with as few of those as possible.
+// is. Products of long fractions are put off, and then added up together with as few gcds as
+// possible. long_fractions.stet says why, and what a bulk is.
 
 part of fraction
 
@@ -21,7 +21,7 @@ internal inline fn ProductSum.add(edit self, left: Fraction, right: Fraction) {
   claim @value() == (old self).value().plus(left.value().times(right.value()))
 
   proof in_common_units([@settled.value(), total_of(@deferred), left.value().times(right.value())])
-  if left.bottom.is_long() and right.bottom.is_long() {
+  if is_long(left.bottom) and is_long(right.bottom) {
     @deferred.push(Product { left, right })
   } else {
     @settled = @settled.add(left.mul(right))
@@ -37,56 +37,70 @@ internal inline fn ProductSum.total(take self) -> Fraction {
   // more factor of that.
   @deferred.sort_by(product => product.bits())
   proof total_ignores_order(@deferred, old @deferred)
-  bulk = bulk_of(@deferred.map(product => product.right))
-  if is_worth_reducing_once(@deferred, bulk) {
-    @settled.add(sum_reduced_once(@deferred, bulk))
-  } else {
-    @settled.add(sum_reduced_often(@deferred, bulk))
-  }
+  @settled.add(sum_of_long(@deferred))
 }
 
-fn Product.bits(self) -> Int { @left.bottom.bits() + @right.bottom.bits() }
+fn sum_of_long(sorted: [Product]) -> Fraction {
+  claim result.value() == total_of(sorted)
+
+  Factored { bulk, rests } = factor_out_bulk(sorted.map(product => product.right))
+  var sum: RunningSum = if is_worth_reducing_once(sorted, bulk) {
+    :unreduced(Unreduced())
+  } else {
+    :reduced(Fraction(0))
+  }
+
+  for at, product in sorted {
+    // The sum so far lacks only the bulk.
+    invariant sum.value().times(bulk.value()) == total_of(sorted[..at])
+
+    proof adds_next(sorted, at, sum.value(), rests[at].value(), bulk.value())
+    sum.add(product.left, rests[at])
+  }
+
+  sum.times(bulk)
+}
+
+fn Product.bits(self) -> Int { @left.bottom.bit_length() + @right.bottom.bit_length() }
 
 // It isn't if the products are few, if their denominators are unrelated, or if the longest would
 // make that one gcd far longer than any that it saves.
 fn is_worth_reducing_once(sorted: [Product], bulk: Fraction) -> Bool {
   sorted.size > 2
-    and bulk.bottom.is_long()
+    and is_long(bulk.bottom)
     and sorted[sorted.size - 1].bits() / 2 <= sorted[sorted.size - 2].bits()
 }
 
-// In this sum and the next, `bulk` is a factor of each right operand. It's multiplied in only once.
-fn sum_reduced_often(products: [Product], bulk: Fraction) -> Fraction {
-  claim result.value() == total_of(products)
+// A sum that's put in lowest terms after each product, or only at the end.
+type RunningSum = reduced(Fraction) | unreduced(Unreduced)
 
-  var sum = Fraction(0)
-  for at, product in products {
-    // The sum so far lacks only the bulk.
-    invariant sum.value().times(bulk.value()) == total_of(products[..at])
-
-    rest = product.right.without(bulk)
-    proof adds_next(products, at, sum.value(), rest.value(), bulk.value())
-    sum = sum.add(product.left.mul(rest))
+spec fn RunningSum.value(self) -> Ratio {
+  match self {
+    :reduced(sum) => sum.value()
+    :unreduced(sum) => sum.value()
   }
-
-  sum.mul(bulk)
 }
 
-fn sum_reduced_once(products: [Product], bulk: Fraction) -> Fraction {
-  claim result.value() == total_of(products)
+// Adds left × right.
+fn RunningSum.add(edit self, left: Fraction, right: Fraction) {
+  claim @value() == (old self).value().plus(left.value().times(right.value()))
 
-  var sum = Unreduced()
-  for at, product in products {
-    // The sum so far lacks only the bulk.
-    invariant sum.value().times(bulk.value()) == total_of(products[..at])
-
-    rest = product.right.without(bulk)
-    proof adds_next(products, at, sum.value(), rest.value(), bulk.value())
-    sum.add(product.left, rest)
+  match edit self {
+    :reduced(sum) => sum = sum.add(left.mul(right))
+    :unreduced(sum) => sum.add(left, right)
   }
+}
 
-  sum.scale(bulk)
-  sum.reduce()
+fn RunningSum.times(take self, factor: Fraction) -> Fraction {
+  claim result.value() == (old self).value().times(factor.value())
+
+  match edit self {
+    :reduced(sum) => sum.mul(factor)
+    :unreduced(sum) => {
+      sum.scale(factor)
+      sum.reduce()
+    }
+  }
 }
 
 spec fn Product.value(self) -> Ratio { @left.value().times(@right.value()) }

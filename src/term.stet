@@ -103,25 +103,16 @@ internal fn times_each(terms: [Term], factor: Term) -> List<Term> {
   if terms.is_empty() { return [] }
   if not factor.coefficient.is_long() { return terms.map(term => term.mul(factor)) }
 
-  // The factor is cancelled just once against any bulk that the coefficients share.
-  bulk = fraction.bulk_of(terms.map(term => term.coefficient))
-  scaled = factor.coefficient.mul(bulk)
-  terms.map(term => {
-    rest = term.coefficient.without(bulk)
-    proof moves_bulk(term, factor, rest.value(), bulk.value())
-    Term { coefficient: rest.mul(scaled), exponent: term.exponent.add(factor.exponent) }
+  coefficients = factor.coefficient.times_each(terms.map(term => term.coefficient))
+  List.filled_by(terms.size, i => {
+    proof series.product_of_terms(
+      terms[i].coefficient.value(),
+      terms[i].exponent.value(),
+      factor.coefficient.value(),
+      factor.exponent.value(),
+    )
+    Term { coefficient: coefficients[i], exponent: terms[i].exponent.add(factor.exponent) }
   })
-}
-
-proof fn moves_bulk(term: Term, factor: Term, rest: Ratio, bulk: Ratio) {
-  spec (c, k, l) = (factor.coefficient.value(), term.exponent.value(), factor.exponent.value())
-
-  require rest.times(bulk) == term.coefficient.value()
-
-  claim Series.term(rest.times(c.times(bulk)), k.plus(l)) == term.value().times(factor.value())
-
-  ratio.times_associates(rest, bulk, c)
-  series.product_of_terms(term.coefficient.value(), k, c, l)
 }
 
 internal spec fn sum_of(terms: [Term]) -> Series {

@@ -65,7 +65,7 @@ fn Unreduced.note_factor(edit self, take factor: Whole) {
   claim @p() == (old self).p() and @q() == (old self).q()
 
   for known in @factors {
-    factor = factor.exact_quotient(factor.shared_bulk(known, factor))
+    factor = factor.exact_quotient(shared_bulk(factor, known, factor.bit_length()))
   }
 
   @factors.push(factor)

@@ -4,9 +4,6 @@
 import big { Integer }
 import ./gcd
 
-// From this many bits on, a gcd is slow enough to be worth some work to avoid.
-const long_bits = 4_096
-
 // Only a value that doesn't fit in an Int is :large, so `==` compares values.
 pub type Whole = small(Int) | large(Frozen<Integer>)
 
@@ -48,12 +45,13 @@ pub fn Whole.sign(self) -> Int {
   }
 }
 
-// How many bits the number takes up.
-pub fn Whole.bits(self) -> Size {
-  if self is :large(integer) { integer.magnitude.bit_length() } else { 64 }
+// How many bits the number's magnitude has.
+pub inline fn Whole.bit_length(self) -> Size {
+  match self {
+    :small(n) => if n == Int.min_value() { 64 } else { n.abs().bit_width() }
+    :large(integer) => integer.magnitude.bit_length()
+  }
 }
-
-pub fn Whole.is_long(self) -> Bool { @bits() >= long_bits }
 
 pub fn Whole.compare(self, other: Whole) -> Int {
   claim result
@@ -97,18 +95,6 @@ pub fn Whole.gcd(self, other: Whole) -> Whole {
   }
 
   Whole.from_integer(gcd.of(@frozen().magnitude, other.frozen().magnitude).to_integer())
-}
-
-// Returns the gcd if it's the *bulk* of both numbers, so that they're short multiples of it, and
-// otherwise 1. That takes a small part of the time that a gcd with `instead_of` would.
-pub inline fn Whole.shared_bulk(self, other: Whole, instead_of: Whole) -> Whole {
-  claim result.value() > 0
-
-  if not instead_of.is_long() { return :small(1) }
-  (:large(a), :large(b)) = (self, other) else return :small(1)
-  bulk = gcd.of_short_ratio(a.magnitude, b.magnitude, instead_of.bits() / 128) else return :small(1)
-  if bulk.is_zero() { panic("a large number isn't zero") }
-  Whole.from_integer(bulk.to_integer())
 }
 
 // Returns what's left of two positive numbers without their gcd. If the other is nearly a multiple

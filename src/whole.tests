@@ -7,6 +7,7 @@ test "arithmetic agrees with big's, and has one form for each value" {
   (x, y) = (near_an_edge(), near_an_edge())
   (a, b) = (Whole.from_integer(x), Whole.from_integer(y))
   expect a.integer() == x and a.sign() == x.sign() and a.compare(b) == x.compare(y)
+  expect a.bit_length() == x.magnitude.bit_length()
   expect a.neg() == Whole.from_integer(x.neg())
   expect a.add(b) == Whole.from_integer(x.add(y))
   expect a.add(b).add(b.neg()) == a
