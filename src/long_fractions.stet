@@ -9,6 +9,7 @@
 // arithmetic sets it aside and works on what's left:
 // - `Fraction.add` sets aside the bulk of two numerators.
 // - `Fraction.times_each` cancels a long factor against the bulk of a list, and not each item.
+//   multiples.stet uses it for the terms of a quotient or a power.
 // - product_sums.stet adds up long products without the bulk of their right operands.
 // - unreduced.stet records a bulk only once among the factors of a denominator.
 

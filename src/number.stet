@@ -27,7 +27,8 @@ import ./origin { Mark, Origin }
 import ./problem { Problem }
 import ./product_queue { ProductQueue }
 import ./term {
-  Horizon, Term, in_order, negate_each, split_first, split_last, start_of, sum_of, times_each,
+  Horizon, Multiple, Term, in_order, negate_each, split_first, split_last, start_of, sum_of,
+  times_each,
 }
 
 pub type TermCount = Int where it >= 1

@@ -71,15 +71,9 @@ pub fn Number.div(self, divisor: Number) -> Number fails Problem {
 
   // This is long division, with the remainder kept divided by the divisor's leading term.
   tail = times_each(divisor.known[1..], inverse.neg())
-  dividend = if inverse.coefficient.is_long() { times_each(@known, inverse) } else { none }
+  dividend = Multiple(@known, copy inverse)
   var remainder = ProductQueue()
-  if dividend is some(terms) {
-    // These were cancelled first, so that they don't lengthen each sum that they're in.
-    remainder.add(Term { coefficient: Fraction(1), exponent: Fraction(0) }, terms)
-  } else {
-    remainder.add(copy inverse, @known)
-  }
-
+  remainder.add(dividend.factor, dividend.terms())
   while remainder.pop(quotient.horizon) is some(term) {
     invariant quotient.awaits(
       scaled_remainder(self, divisor, inverse, quotient.series()),

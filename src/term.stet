@@ -1,5 +1,7 @@
 // The two things that a number is made of: its terms, and the point where they stop being known.
 
+part multiples
+
 import ./fraction { Fraction }
 import ./math/bound { Bound }
 import ./math/ratio { Ratio }
@@ -93,28 +95,6 @@ pub fn Term.inverse(self) -> Term fails Problem {
   Term { coefficient: Fraction(1).div(@coefficient), exponent: @exponent.neg() }
 }
 
-// Multiplies each term by the factor.
-internal fn times_each(terms: [Term], factor: Term) -> List<Term> {
-  proved require in_order(terms)
-  claim in_order(result) and sum_of(result) == sum_of(terms).times(factor.value()) by {
-    multiply_each(terms, factor, result)
-  }
-
-  if terms.is_empty() { return [] }
-  if not factor.coefficient.is_long() { return terms.map(term => term.mul(factor)) }
-
-  coefficients = factor.coefficient.times_each(terms.map(term => term.coefficient))
-  List.filled_by(terms.size, i => {
-    proof series.product_of_terms(
-      terms[i].coefficient.value(),
-      terms[i].exponent.value(),
-      factor.coefficient.value(),
-      factor.exponent.value(),
-    )
-    Term { coefficient: coefficients[i], exponent: terms[i].exponent.add(factor.exponent) }
-  })
-}
-
 internal spec fn sum_of(terms: [Term]) -> Series {
   opaque
   if terms.is_empty() { Series.zero() } else { terms[0].value().plus(sum_of(terms[1..])) }
@@ -172,32 +152,6 @@ internal proof fn negate_each(terms: [Term], negated: [Term]) {
     // The negated terms split in the same way.
     prove sum_of(negated) == negated[0].value().plus(sum_of(negated[1..]))
     regroup(sum_of(negated), sum_of(terms).neg(), [terms[0].value(), sum_of(terms[1..])])
-  }
-}
-
-proof fn multiply_each(terms: [Term], factor: Term, products: [Term]) {
-  require in_order(terms), products.size == terms.size
-  require every i in 0..terms.size {
-    products[i].value() == terms[i].value().times(factor.value())
-      and products[i].exponent.value() == terms[i].exponent.value().plus(factor.exponent.value())
-  }
-
-  claim in_order(products)
-  claim sum_of(products) == sum_of(terms).times(factor.value())
-
-  prove every j in 0..terms.size {
-    every i in 0..j { products[i].exponent.below(products[j].exponent) }
-  } by {
-    ratio.in_common_units([
-      terms[i].exponent.value(),
-      terms[j].exponent.value(),
-      factor.exponent.value(),
-    ])
-  }
-
-  if not terms.is_empty() {
-    multiply_each(terms[1..], factor, products[1..])
-    series.times_distributes(factor.value(), terms[0].value(), sum_of(terms[1..]))
   }
 }
 
