@@ -18,7 +18,7 @@ pub fn Number.exp(self) -> Number fails Problem {
   proof reads_its_ordinary_part(self)
   part = @ordinary_part() catch :infinite {
     if @sign() is :greater { fail :no_series }
-    return @bound_at(Fraction(@max_terms()))
+    return @unknown_result(Fraction(@max_terms()))
   }
 
   if not part.is_zero() { fail :irrational }
@@ -47,7 +47,7 @@ pub fn Number.ln(self) -> Number fails Problem {
   if not leading.exponent.is_zero() {
     exponent = Fraction(-1, @max_terms())
     proof exponent.has_value(Ratio.of(-1, @max_terms()), -1, @max_terms())
-    return @bound_at(exponent)
+    return @unknown_result(exponent)
   }
 
   if leading.coefficient.compare(Fraction(1)) != 0 { fail :irrational }
@@ -115,14 +115,9 @@ pub fn Number.atan(self) -> Number fails Problem {
 
 fn Number.wave(self, curve: Curve) -> Number fails Problem {
   proof reads_its_ordinary_part(self)
-  part = @ordinary_part() catch :infinite | :undecided { return @bound_at(Fraction(0)) }
+  part = @ordinary_part() catch :infinite | :undecided { return @unknown_result(Fraction(0)) }
   if not part.is_zero() { fail :irrational }
   @curve_series(curve)
-}
-
-// Returns O(ε^exponent), as a result that was computed from this number.
-fn Number.bound_at(self, exponent: Fraction) -> Number {
-  Number.blank(:at(exponent), @chosen_terms, @origin)
 }
 
 // Why a call is refused for an argument that isn't known to be near its centre.

@@ -40,11 +40,6 @@ spec fn Number.is_bound(self, exponent: Ratio) -> Bool {
   @series() == Series.zero() and @end() == :at(exponent)
 }
 
-// Whether the number has the count and the origin of its one operand.
-spec fn Number.comes_from(self, operand: Number) -> Bool {
-  @chosen_terms == operand.chosen_terms and @origin == operand.origin
-}
-
 // Whether knowledge ends in the right place for a result whose operands settle it up to `limit`,
 // and whose first wrong or missing term is at `error`. It ends before the limit only if it's full.
 internal spec fn Number.stops_at(self, error: Bound, limit: Bound) -> Bool {
@@ -55,15 +50,6 @@ internal spec fn Number.stops_at(self, error: Bound, limit: Bound) -> Bool {
 // it keeps.
 internal spec fn Number.is_cut_from(self, exact: Series, limit: Bound) -> Bool {
   @stops_at(exact.minus(@series()).start(), limit)
-}
-
-// Whether the number has the count that an operand chose, or the larger if both did.
-internal spec fn Number.inherits_count(self, a: Number, b: Number) -> Bool {
-  if a.chosen_terms is some(mine) and b.chosen_terms is some(theirs) {
-    @chosen_terms == max(mine, theirs)
-  } else {
-    @chosen_terms == (a.chosen_terms else b.chosen_terms)
-  }
 }
 
 // Whether this is what `before` becomes when it's given the term.

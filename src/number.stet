@@ -3,6 +3,7 @@
 part answers
 part elementary
 part exactness
+part inheritance
 part meaning
 part mixing
 part notation
@@ -134,13 +135,6 @@ pub fn Number.is_exact(self) -> Bool {
 pub fn Number.coefficient(self, exponent: Fraction) -> Fraction fails Problem {
   if not @horizon.covers(exponent) { fail :undecided }
   @known.first_where(term => term.exponent.compare(exponent) == 0)?.coefficient else Fraction(0)
-}
-
-// The count of terms that a result inherits from its two operands.
-fn Number.joint_choice(self, other: Number) -> TermCount? {
-  mine = @chosen_terms else return other.chosen_terms
-  theirs = other.chosen_terms else return mine
-  max(mine, theirs)
 }
 
 // The origin that a result inherits from its two operands.

@@ -36,7 +36,7 @@ pub fn Number.is_less(self, other: Number) -> Bool fails Problem {
 
 // If the sign is undecided, no terms are known, so there are none to negate.
 pub fn Number.abs(self) -> Number {
-  claim result.origin == @origin
+  claim result.comes_from(self)
 
   if @sign() is :less { @neg() } else { self }
 }

@@ -7,18 +7,15 @@ part of number
 // with the exponent, so limit an exponent that comes from outside.
 pub fn Number.pow(self, exponent: Fraction) -> Number fails Problem {
   claim if succeeds {
-    result.is_power_of(self, exponent) and result.chosen_terms == @chosen_terms
+    result.is_power_of(self, exponent) and result.comes_from(self)
   }
 
-  claim if succeeds { result.origin == @origin }
   claim if exponent.p() == 0 { succeeds }
   claim if @known.first() is some(leading) and fails problem {
     leading.coefficient.pow(exponent) fails problem
   }
 
-  if exponent.is_zero() {
-    return Number { ..Number(1), chosen_terms: @chosen_terms, origin: @origin }
-  }
+  if exponent.is_zero() { return @exact_result(Fraction(1)) }
 
   leading = @known.first() else return @pow_without_terms(exponent)
 
@@ -31,7 +28,7 @@ pub fn Number.pow(self, exponent: Fraction) -> Number fails Problem {
   }
 
   horizon = @horizon.shifted(start.exponent.sub(leading.exponent))
-  var power = Number.blank(horizon, @chosen_terms, @origin)
+  var power = @blank_result(horizon)
 
   // This is Miller's recurrence. Let D multiply each term by its own exponent. Then y = (1 + u)^a
   // satisfies Dy = y × a × Du - Dy × u, where each term on the left depends only on earlier ones of
@@ -49,7 +46,7 @@ pub fn Number.pow(self, exponent: Fraction) -> Number fails Problem {
   power.append(start)
   proof plan.begin(blank, power)
   while dy.pop(power.horizon) is some(weighted) {
-    invariant power.chosen_terms == @chosen_terms and plan.has_reached(power, dy.total())
+    invariant power.comes_from(self) and plan.has_reached(power, dy.total())
 
     spec (before, rest) = (power, dy.total())
     proof plan.moves_on(before, weighted, rest)
@@ -99,9 +96,8 @@ internal spec fn Number.is_power_of(self, base: Number, exponent: Fraction) -> B
 }
 
 pub fn Number.powi(self, exponent: Int) -> Number fails Problem {
-  claim if succeeds { result.is_power_of(self, Fraction(exponent)) }
   claim if succeeds {
-    result.chosen_terms == @chosen_terms and result.origin == @origin
+    result.is_power_of(self, Fraction(exponent)) and result.comes_from(self)
   }
 
   claim if fails problem { @pow(Fraction(exponent)) fails problem }
@@ -110,9 +106,8 @@ pub fn Number.powi(self, exponent: Int) -> Number fails Problem {
 }
 
 pub fn Number.sqrt(self) -> Number fails Problem {
-  claim if succeeds { result.is_power_of(self, Fraction(1, 2)) }
   claim if succeeds {
-    result.chosen_terms == @chosen_terms and result.origin == @origin
+    result.is_power_of(self, Fraction(1, 2)) and result.comes_from(self)
   }
 
   claim if fails problem { @pow(Fraction(1, 2)) fails problem }
@@ -124,7 +119,7 @@ pub fn Number.sqrt(self) -> Number fails Problem {
 fn Number.pow_without_terms(self, exponent: Fraction) -> Number fails Problem {
   proved require @known.is_empty() and exponent.p() != 0
   claim if succeeds {
-    result.is_power_of(self, exponent) and result.chosen_terms == @chosen_terms
+    result.is_power_of(self, exponent) and result.comes_from(self)
   }
 
   claim fails == (exponent.p() < 0 or (exponent.q() % 2 == 0 and not @is_exact()))
@@ -133,5 +128,5 @@ fn Number.pow_without_terms(self, exponent: Fraction) -> Number fails Problem {
   if exponent.sign() < 0 { fail @problem_as_divisor() }
   :at(end) = @horizon else return self
   if not exponent.denominator().magnitude.is_odd() { fail :undecided }
-  Number.blank(:at(end.mul(exponent)), @chosen_terms, @origin)
+  @unknown_result(end.mul(exponent))
 }

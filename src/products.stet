@@ -9,10 +9,10 @@ pub fn Number.mul(self, other: Number) -> Number {
   spec limit = @end().plus(other.start()).nearer(other.end().plus(@start()))
 
   claim result.is_cut_from(exact, limit)
-  claim result.inherits_count(self, other) and stems_from(result.origin, self, other)
+  claim result.comes_from_both(self, other)
 
   horizon = other.scale(@horizon).nearer(@scale(other.horizon))
-  var product = Number.blank(horizon, @joint_choice(other), @joint_origin(other))
+  var product = @joint_blank_result(other, horizon)
   var pending = ProductQueue()
   for at, term in @known {
     invariant pending.total() == sum_of(@known[..at]).times(other.series())
@@ -54,8 +54,7 @@ pub fn Number.div(self, divisor: Number) -> Number fails Problem {
     )
   }
 
-  claim if succeeds { result.inherits_count(self, divisor) }
-  claim if succeeds { stems_from(result.origin, self, divisor) }
+  claim if succeeds { result.comes_from_both(self, divisor) }
 
   leading = divisor.known.first() else fail divisor.problem_as_divisor()
   inverse = leading.inverse()
@@ -67,7 +66,7 @@ pub fn Number.div(self, divisor: Number) -> Number fails Problem {
   // If b is off by d, then 1/b is off by about d/b².
   inverse_horizon = divisor.horizon.shifted(inverse.exponent.mul(Fraction(2)))
   horizon = @horizon.shifted(inverse.exponent).nearer(@scale(inverse_horizon))
-  var quotient = Number.blank(horizon, @joint_choice(divisor), @joint_origin(divisor))
+  var quotient = @joint_blank_result(divisor, horizon)
 
   // This is long division, with the remainder kept divided by the divisor's leading term.
   tail = times_each(divisor.known[1..], inverse.neg())

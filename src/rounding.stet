@@ -42,13 +42,6 @@ pub fn Number.ceil(self) -> Number {
   @neg().floor().neg()
 }
 
-// Returns the fraction, as a result that was computed from this number.
-fn Number.exact_result(self, value: Fraction) -> Number {
-  claim result.is_exactly(Series.constant(value.value())) and result.comes_from(self)
-
-  Number { ..Number.from_fraction(value), chosen_terms: @chosen_terms, origin: @origin }
-}
-
 // Returns this number plus O(1), which is all that's known once rounding has moved it.
 //
 // Nothing says how far 1/ε is from a whole number. In a limit it stands for every large x, so if it

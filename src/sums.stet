@@ -4,8 +4,7 @@ part of number
 
 pub fn Number.neg(self) -> Number {
   claim result.series() == @series().neg() by { negate_each(@known, result.known) }
-  claim result.end() == @end() and result.chosen_terms == @chosen_terms
-  claim result.origin == @origin
+  claim result.end() == @end() and result.comes_from(self)
   claim result.is_a_fraction() == @is_a_fraction() by {
     only_a_fraction_has_no_other_exponent(self)
     only_a_fraction_has_no_other_exponent(result)
@@ -20,10 +19,10 @@ pub fn Number.add(self, other: Number) -> Number {
   spec limit = @end().nearer(other.end())
 
   claim result.is_cut_from(exact, limit)
-  claim result.inherits_count(self, other) and stems_from(result.origin, self, other)
+  claim result.comes_from_both(self, other)
   claim result.known.size <= @known.size + other.known.size
 
-  var sum = Number.blank(@horizon.nearer(other.horizon), @joint_choice(other), @joint_origin(other))
+  var sum = @joint_blank_result(other, @horizon.nearer(other.horizon))
   var left = 0, right = 0
   while left < @known.size and right < other.known.size {
     invariant sum.inherits_count(self, other) and sum.known.size <= left + right
@@ -113,7 +112,7 @@ proof fn merge_step(a: [Term], b: [Term], i: Int, j: Int, next_i: Int, next_j: I
 
 pub fn Number.sub(self, other: Number) -> Number {
   claim result.is_cut_from(@series().minus(other.series()), @end().nearer(other.end()))
-  claim result.inherits_count(self, other) and stems_from(result.origin, self, other)
+  claim result.comes_from_both(self, other)
   claim result.known.size <= @known.size + other.known.size
 
   @add(other.neg())

@@ -43,7 +43,7 @@ fn Number.curve_series(self, curve: Curve) -> Number fails Problem {
 
   // Where a curve is level, a change of d in x only moves it by about x × d.
   horizon = if curve.slope == 0 { @scale(@horizon) } else { @horizon }
-  var y = Number.blank(horizon, @chosen_terms, @origin)
+  var y = @blank_result(horizon)
   spec blank = y
   y.append(value)
   proof {
@@ -55,7 +55,7 @@ fn Number.curve_series(self, curve: Curve) -> Number fails Problem {
   }
 
   loop {
-    invariant y.chosen_terms == @chosen_terms and y.origin == @origin
+    invariant y.comes_from(self)
     invariant y.has_kept(found.y, curve, self)
     invariant found.is_queued(curve, x, dy.total(), dz.total())
 
@@ -83,7 +83,7 @@ fn Number.curve_series(self, curve: Curve) -> Number fails Problem {
       spec (before, given) = (y, term)
       dz.add(curve.bend(term), dx.known)
       y.append(term)
-      proof keeps_term(before, y, found.y, given)
+      proof keeps_later_term(before, y, found.y, given, curve, self)
       spec found = Found { y: found.y.plus(given.value()), z: found.z }
     }
   }

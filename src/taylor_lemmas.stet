@@ -181,6 +181,21 @@ proof fn keeps_term(before: Number, after: Number, found: Series, term: Term) {
   }
 }
 
+proof fn keeps_later_term(
+  before: Number,
+  after: Number,
+  found: Series,
+  term: Term,
+  curve: Curve,
+  x: Number,
+) {
+  require before.has_kept(found, curve, x), after.follows(before, term)
+  require Ratio.zero().below(term.exponent.value())
+  claim after.has_kept(found.plus(term.value()), curve, x)
+
+  keeps_term(before, after, found, term)
+}
+
 proof fn Found.finishes(self, curve: Curve, a: Number, y: Number, dy: Series, dz: Series) {
   require a.is_near(0), @is_queued(curve, a.series(), dy, dz), y.has_kept(@y, curve, a)
   require y.end().at_most(dy.start()), y.end().at_most(dz.start())
