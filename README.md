@@ -224,7 +224,7 @@ real function, such as sin(1/x), is only tested.
   undecided exactly when all the known terms cancel and either number isn't exact.
 - The order is transitive and antisymmetric, and on fractions it's the usual one.
 
-**Strict bounds and limits** (src/sums.stet, src/limits.stet and src/mixing.stet)
+**Strict bounds and limits** (src/sums.stet, src/limits.stet and src/origin.stet)
 - `just_above(f)` is exactly f + ε, and `just_below(f)` is f - ε.
 - Three steps of `limit` are proved. That it puts them together rightly for your function is only
   tested.

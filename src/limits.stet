@@ -3,8 +3,7 @@
 import ./fraction { Fraction }
 import ./math/ratio { Ratio }
 import ./math/series { Series }
-import ./number { Number, TermCount }
-import ./origin { Mark }
+import ./number { Mark, Number, TermCount }
 import ./problem { Problem }
 
 // Where a function's argument goes. `:near` comes from both sides.

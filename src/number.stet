@@ -5,9 +5,9 @@ part elementary
 part exactness
 part inheritance
 part meaning
-part mixing
 part notation
 part order
+part origin
 part power_lemmas
 part powers
 part products
@@ -24,7 +24,6 @@ import ./math/bound { Bound, sums_keep_order }
 import ./math/equations { Function, Solution, has_reciprocal_slope, has_slope }
 import ./math/ratio { Ratio, in_common_units }
 import ./math/series { Series, regroup }
-import ./origin { Mark, Origin }
 import ./problem { Problem }
 import ./product_queue { ProductQueue }
 import ./term {
@@ -135,45 +134,6 @@ pub fn Number.is_exact(self) -> Bool {
 pub fn Number.coefficient(self, exponent: Fraction) -> Fraction fails Problem {
   if not @horizon.covers(exponent) { fail :undecided }
   @known.first_where(term => term.exponent.compare(exponent) == 0)?.coefficient else Fraction(0)
-}
-
-// The origin that a result inherits from its two operands.
-fn Number.joint_origin(self, other: Number) -> Origin {
-  claim stems_from(result, self, other)
-
-  // Outside a limit nothing is marked, so there's no need to look at the terms.
-  if @origin == Origin {} and other.origin == Origin {} { return @origin }
-  @origin.joined(@is_ordinary(), other.origin, other.is_ordinary())
-}
-
-// Whether the number is exactly a fraction, however it was made.
-fn Number.is_ordinary(self) -> Bool {
-  claim result == @is_a_fraction() by { only_a_fraction_has_no_other_exponent(self) }
-
-  @is_exact() and @known.all(term => term.exponent.is_zero())
-}
-
-// Returns this number as the argument of a limit's function.
-internal fn Number.marked(self, mark: Mark) -> Number {
-  claim result.series() == @series() and result.end() == @end()
-  claim result.chosen_terms == @chosen_terms
-  claim every each: Mark {
-    result.origin.role(each) == if each == mark { :varying } else { :constant }
-  }
-
-  Number { ..self, origin: Origin.of_argument(mark) }
-}
-
-// Whether a function's value rests on a constant that isn't ordinary, if its argument had this
-// mark.
-internal fn Number.is_tainted(self, mark: Mark) -> Bool {
-  claim result == (@origin.role(mark) is :mixed or @is_bad_constant(mark))
-
-  match @origin.role(mark) {
-    :constant => not @is_ordinary()
-    :varying => false
-    :mixed => true
-  }
 }
 
 // A result starts with no terms, and gets them from `append`.
