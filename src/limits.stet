@@ -27,6 +27,9 @@ pub Limit is Shown {
 }
 
 // Evaluates `f` infinitely close to the point, on each side that it's approached from.
+//
+// A failure of `f` itself comes first, unless the side before it was undecided. The other refusals
+// come in the order that `shared_limit` lists them, whichever side they're from.
 pub fn find<E>(
   approach: Approach,
   f: fn(Number) -> Number fails Problem | E,
@@ -47,28 +50,26 @@ pub fn find<E>(
   }
 
   arguments = approach.arguments()
-  side = evaluate(f, arguments[0].keeping(max_terms))
-  if arguments.size == 1 { return side.limit() }
+  first = evaluate(f, arguments[0].keeping(max_terms))
+  if arguments.size == 1 { return shared_limit(first, first) }
 
-  other_side = evaluate(f, arguments[1].keeping(max_terms)) catch failure {
-    // A side that's undecided is reported before a failure on the next one.
-    if not side.is_tainted { _ = side.limit() }
+  second = evaluate(f, arguments[1].keeping(max_terms)) catch failure {
+    if first is :undecided { fail Problem.undecided }
     fail failure
   }
 
-  if other_side.is_tainted { fail Problem.not_ordinary }
-  found = side.limit()
-  if other_side.limit() != found { fail Problem.sides_differ }
-  found
+  shared_limit(first, second)
 }
 
-// A function's value on one side of the point, and whether that rests on a constant that isn't
-// ordinary.
-data Side { value: Number, is_tainted: Bool }
+// What a function's value on one side of the point says of its limit.
+type Side = tainted | undecided | settled(Limit)
 
-fn Side.limit(self) -> Limit fails Problem {
-  if @is_tainted { fail :not_ordinary }
-  limit_of(@value)
+fn shared_limit(first: Side, second: Side) -> Limit fails Problem {
+  match (first, second) {
+    (:tainted, _) | (_, :tainted) => fail :not_ordinary
+    (:undecided, _) | (_, :undecided) => fail :undecided
+    (:settled(a), :settled(b)) => if a == b { a } else { fail :sides_differ }
+  }
 }
 
 // Runs `f` with each mark on its argument. origin.stet says why one run isn't enough.
@@ -85,7 +86,8 @@ fn evaluate<E>(f: fn(Number) -> Number fails Problem | E, argument: Number) -> S
   }
 
   again = f(argument.marked(:second))
-  Side { is_tainted: value.is_tainted(:first) or again.is_tainted(:second), value }
+  if value.is_tainted(:first) or again.is_tainted(:second) { return :tainted }
+  :settled(limit_of(value) catch :undecided { return :undecided })
 }
 
 fn passes_on_refusal<E>(f: fn(Number) -> Number fails Problem | E, argument: Number) -> Bool {
