@@ -95,7 +95,7 @@ pub fn Number.tan(self) -> Number fails Problem {
   proof reads_its_ordinary_part(self)
   part = @ordinary_part() catch :infinite { fail :no_series }
   if not part.is_zero() { fail :irrational }
-  @with_spare_terms(:tan)
+  @composite_series(:tan)
 }
 
 // Returns the angle, in radians, whose tangent is this infinitesimal.
@@ -110,7 +110,7 @@ pub fn Number.atan(self) -> Number fails Problem {
   proof reads_its_ordinary_part(self)
   part = @ordinary_part() catch :infinite { fail :irrational }
   if not part.is_zero() { fail :irrational }
-  @with_spare_terms(:atan)
+  @composite_series(:atan)
 }
 
 fn Number.wave(self, curve: Curve) -> Number fails Problem {

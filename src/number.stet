@@ -15,6 +15,7 @@ part rounding
 part rounding_lemmas
 part sharpness
 part small_powers
+part spare_terms
 part sums
 part taylor
 part taylor_lemmas

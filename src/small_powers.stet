@@ -31,20 +31,16 @@ fn Number.multiplied_out(self, n: Int, limit: Horizon) -> Number {
   proved require n >= 1 and not @known.is_empty() and limit.value() == @limit_of_power(n)
   claim result.is_cut_from(@series().power(n), limit.value()) and result.comes_from(self)
 
-  // If terms cancel, those that a lower power dropped can end knowledge too soon. Then this tries
-  // again with more room, and at the latest it succeeds once there's room for them all.
-  count = @max_terms()
-  var room = count.saturating_add(1)
-  loop {
-    power = Number { ..copy self, chosen_terms: room }.product_of_copies(n)
-    if power.known.size > count or power.horizon == limit {
-      kept = Number { ..power.keeping(count), chosen_terms: @chosen_terms, origin: @origin }
-      proof cut_again(kept, power, @series().power(n), limit.value())
-      return kept
-    }
+  // At the latest, this ends once there's room for all of the power's terms.
+  spec var longer = self
+  kept = @with_spare_terms(limit, :whole, base => {
+    power = base.product_of_copies(n)
+    spec longer = power
+    power
+  })
 
-    room = room.saturating_mul(2)
-  }
+  proof cut_again(kept, longer, @series().power(n), limit.value())
+  kept
 }
 
 fn Number.product_of_copies(self, n: Int) -> Number {

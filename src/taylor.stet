@@ -104,36 +104,30 @@ fn Number.ln_series(self) -> Number fails Problem {
   y
 }
 
-// The functions that take several steps of arithmetic, each of which may drop terms.
+// The functions that take several steps of arithmetic.
 type Composite = tan | atan
 
-// If terms cancel, those that a step dropped can end a result's knowledge before it has all that it
-// may keep. So this tries again with more, until the result has a term to drop or knows as much as
-// its argument. One of those has to happen, since only the series of an exact 0 has an end.
-fn Number.with_spare_terms(self, composite: Composite) -> Number fails Problem {
+// The search for enough room has to end, since only the series of an exact 0 has a last term.
+fn Number.composite_series(self, composite: Composite) -> Number fails Problem {
   proved require @is_near(0)
   claim succeeds and result.comes_from(self)
   claim succeeds and result.is_series_of(composite.function(), self) and result.ends_by(@end())
 
-  count = @max_terms()
-  var spare = 1
-  loop {
-    // No number fills the largest count, so that one needs no spare terms.
-    x = @keeping(count.saturating_add(spare))
-    proof cut_stays_near(x, @series(), @end(), 0)
+  spec var roomy = self
+  spec var longer = self
+  kept = @with_spare_terms(@horizon, :spare, x => {
     y = match composite {
       :tan => x.tan_steps()
       :atan => x.atan_steps()
     }
 
-    if y.known.size > count or y.horizon == @horizon {
-      kept = Number { ..y.keeping(count), chosen_terms: @chosen_terms }
-      proof cuts_keep_the_series(composite.function(), self, x, y, kept)
-      return kept
-    }
+    spec roomy = x
+    spec longer = y
+    y
+  })
 
-    spare *= 2
-  }
+  proof cuts_keep_the_series(composite.function(), self, roomy, longer, kept)
+  kept
 }
 
 fn Number.tan_steps(self) -> Number fails Problem {

@@ -475,14 +475,13 @@ proof fn tangent_is_found(a: Number, sine: Number, cosine: Number, y: Number) {
 
 // x and `kept` are a and y with other counts of terms.
 proof fn cuts_keep_the_series(function: Function, a: Number, x: Number, y: Number, kept: Number) {
-  require x.is_cut_from(a.series(), a.end()), y.is_series_of(function, x)
+  require x.series() == a.series(), x.end() == a.end(), y.is_series_of(function, x)
   require kept.is_cut_from(y.series(), y.end())
   claim kept.is_series_of(function, a)
 
   prove every truth: Solution {
     if a.describes(truth.x) and truth.solves(function) { kept.agrees_with(truth) }
   } by {
-    cut_describes(x, a.series(), a.end(), truth.x)
     series.agreement_chains(kept.series(), y.series(), truth.y, kept.end().nearer(truth.bound))
   }
 }
