@@ -11,6 +11,7 @@ part origin
 part power_lemmas
 part powers
 part products
+part recurrence
 part rounding
 part rounding_lemmas
 part sharpness

@@ -1,23 +1,23 @@
-// The proof that the loop in `pow` works out a power. math/series_powers.stet has the algebra.
+// The proof that recurrence.stet works out a power. math/series_powers.stet has the algebra.
 
 part of number
-
-// What `pow` works out before its loop. The base is its leading term times (1 + u).
-spec data Recurrence { base: Number, exponent: Fraction, inverse: Term, start: Term, u: Series }
 
 spec fn Recurrence.is_set_up(self) -> Bool {
   @exponent.p() != 0
     and @base.known.first() is some(leading)
     and @inverse.value().times(leading.value()) == Series.one()
     and @inverse.exponent.value() == leading.exponent.value().neg()
-    and @u == sum_of(@base.known[1..]).times(@inverse.value())
+    and in_order(@u)
+    and sum_of(@u) == sum_of(@base.known[1..]).times(@inverse.value())
     and @start.exponent.value() == @exponent.value().times(leading.exponent.value())
     and @start.coefficient.value()
       .is_power_of(leading.coefficient.value(), @exponent.p(), @exponent.q())
     and (@exponent.q() % 2 == 1 or @start.coefficient.p() >= 0)
 }
 
-spec fn Recurrence.a_du(self) -> Series { Series.constant(@exponent.value()).times(@u.weighted()) }
+spec fn Recurrence.a_du(self) -> Series {
+  Series.constant(@exponent.value()).times(sum_of(@u).weighted())
+}
 
 spec fn Recurrence.limit(self) -> Bound {
   @base.end().shifted(@start.exponent.value().plus(@inverse.exponent.value()))
@@ -38,15 +38,15 @@ spec fn Recurrence.has_reached(self, power: Number, queued: Series) -> Bool {
 // What finding the term t adds to the queue, where w is t weighted by how far behind the start it
 // is.
 spec fn Recurrence.feedback(self, t: Series, w: Series) -> Series {
-  t.times(@a_du()).plus(w.neg().times(@u))
+  t.times(@a_du()).plus(w.neg().times(sum_of(@u)))
 }
 
 proof fn Recurrence.splits_base(self) {
   require @is_set_up()
 
   spec first = @base.known[0].value()
-  claim @base.series() == first.plus(first.times(@u))
-  claim @u.start().covers(Ratio.zero()) and @a_du().start().covers(Ratio.zero())
+  claim @base.series() == first.plus(first.times(sum_of(@u)))
+  claim sum_of(@u).start().covers(Ratio.zero()) and @a_du().start().covers(Ratio.zero())
   claim @inverse.value().start() == :at(@inverse.exponent.value())
 
   tail = sum_of(@base.known[1..])
@@ -54,16 +54,16 @@ proof fn Recurrence.splits_base(self) {
   series.times_swaps(first, tail, @inverse.value())
   series.start_of_product(tail, @inverse.value())
   series.start_of_product(first, @inverse.value())
-  prove @u.start().covers(Ratio.zero()) by {
+  prove sum_of(@u).start().covers(Ratio.zero()) by {
     in_common_units([tail.start().point(), @base.known[0].exponent.value()])
   }
 
-  series.start_of_weighted(@u)
+  series.start_of_weighted(sum_of(@u))
   series.product_starts_after(
     Series.constant(@exponent.value()),
     :at(Ratio.zero()),
-    @u.weighted(),
-    @u.start(),
+    sum_of(@u).weighted(),
+    sum_of(@u).start(),
   )
 }
 
@@ -74,13 +74,13 @@ proof fn Recurrence.one_term(self, c: Ratio, e: Ratio) {
   claim @lacking(t) == @feedback(t, w).minus(w)
   claim @feedback(t, w).start().covers(e)
 
-  (first, inner) = (@base.known[0], w.plus(w.times(@u)).minus(t.times(@a_du())))
+  (first, inner) = (@base.known[0], w.plus(w.times(sum_of(@u))).minus(t.times(@a_du())))
   @splits_base()
   prove @lacking(t) == inner.neg() by {
     series.defect_of_term(
       first.coefficient.value(),
       first.exponent.value(),
-      @u,
+      sum_of(@u),
       @exponent.value(),
       c,
       e,
@@ -89,12 +89,12 @@ proof fn Recurrence.one_term(self, c: Ratio, e: Ratio) {
   }
 
   prove inner.neg() == @feedback(t, w).minus(w) by {
-    series.times_neg(@u, w)
-    regroup(inner.neg(), @feedback(t, w).minus(w), [w, w.times(@u), t.times(@a_du())])
+    series.times_neg(sum_of(@u), w)
+    regroup(inner.neg(), @feedback(t, w).minus(w), [w, w.times(sum_of(@u)), t.times(@a_du())])
   }
 
   series.infinitesimal_factor(t, e, @a_du())
-  series.infinitesimal_factor(w.neg(), e, @u)
+  series.infinitesimal_factor(w.neg(), e, sum_of(@u))
 }
 
 proof fn Recurrence.begin(self, blank: Number, power: Number) {
@@ -145,7 +145,7 @@ proof fn Recurrence.step(
   require term.coefficient.value().times(e.minus(@start.exponent.value()))
     == weighted.coefficient.value()
 
-  claim @has_reached(after, rest.plus(t.times(@a_du())).plus(w.neg().times(@u)))
+  claim @has_reached(after, rest.plus(t.times(@a_du())).plus(w.neg().times(sum_of(@u))))
 
   (y, x, a) = (before.series(), @base.series(), @exponent.value())
   @moves_on(before, weighted, rest)
@@ -169,7 +169,7 @@ proof fn Recurrence.step(
     rest,
     @feedback(t, w),
   )
-  series.plus_associates(rest, t.times(@a_du()), w.neg().times(@u))
+  series.plus_associates(rest, t.times(@a_du()), w.neg().times(sum_of(@u)))
   series.smaller_terms_leave_the_first(y, t)
 
   prove rest.plus(@feedback(t, w)).start().covers(@start.exponent.value())

@@ -1,4 +1,5 @@
-// Powers and roots.
+// Powers and roots. This file picks the method: recurrence.stet has the usual one, and
+// small_powers.stet the other.
 
 part of number
 
@@ -17,61 +18,18 @@ pub fn Number.pow(self, exponent: Fraction) -> Number fails Problem {
 
   if exponent.is_zero() { return @exact_result(Fraction(1)) }
 
-  leading = @known.first() else return @pow_without_terms(exponent)
+  if @known.is_empty() { return @pow_without_terms(exponent) }
 
-  // The number is leading × (1 + u), where u is infinitesimal.
-  inverse = leading.inverse()
-  u = times_each(@known[1..], inverse)
-  start = Term {
-    coefficient: leading.coefficient.pow(exponent),
-    exponent: leading.exponent.mul(exponent),
-  }
-
-  horizon = @horizon.shifted(start.exponent.sub(leading.exponent))
-  var power = @blank_result(horizon)
-
-  // This is Miller's recurrence. Let D multiply each term by its own exponent. Then y = (1 + u)^a
-  // satisfies Dy = y × a × Du - Dy × u, where each term on the left depends only on earlier ones of
-  // y. So the queue holds Dy, and a root that's exact leaves it empty.
-  a_du = u.map(term => term.scaled(term.exponent.mul(exponent)))
-  spec plan = Recurrence { base: self, exponent, inverse, start, u: sum_of(u) }
-  proof {
-    weight_each(u, exponent.value(), a_du)
-    prove plan.is_set_up()
-  }
-
-  var dy = ProductQueue()
-  dy.add(start, a_du)
-  spec blank = power
-  power.append(start)
-  proof plan.begin(blank, power)
-  while dy.pop(power.horizon) is some(weighted) {
-    invariant power.comes_from(self) and plan.has_reached(power, dy.total())
-
-    spec (before, rest) = (power, dy.total())
-    proof plan.moves_on(before, weighted, rest)
-    weight = weighted.exponent.sub(start.exponent)
-    if exponent.to_int() is some(n)
-        and n >= 1
-        and should_multiply_out(u, n, power.known.size, weight) {
+  recurrence = Recurrence(self, exponent)
+  match recurrence.run() {
+    :finished(power) => power
+    :outgrown(n) => {
       proof starts_with_its_first_term(self)
-      product = @multiplied_out(n, horizon)
+      product = @multiplied_out(n, recurrence.horizon())
       proof cut_is_power(product, self, exponent, n)
-      return product
+      product
     }
-
-    factor = Fraction(1).div(weight)
-    term = weighted.scaled(factor)
-    spec found = term
-    proof ratio.times_associates(weighted.coefficient.value(), factor.value(), weight.value())
-    dy.add(term, a_du)
-    dy.add(weighted.neg(), u)
-    power.append(term)
-    proof plan.step(before, power, weighted, found, rest)
   }
-
-  proof plan.finish(power, dy.total())
-  power
 }
 
 // Whether the number is base^exponent, with its knowledge ending in the right place. A power is

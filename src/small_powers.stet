@@ -1,6 +1,6 @@
 // Small whole powers of numbers whose exponents are far apart.
 //
-// The recurrence in powers.stet multiplies each term of the power by each term of the base. If the
+// The recurrence multiplies each term of the power by each term of the base. If the
 // power has far more terms than any lower one, it's quicker to multiply the base by itself. But
 // terms may also meet or cancel, so `pow` starts on the recurrence, and changes over if they don't.
 
@@ -15,9 +15,9 @@ const min_outgrown = 64
 // Whether to change over, once an nth power's first `found` terms reach this far behind its start.
 // The base is a term times 1 + u.
 fn should_multiply_out(u: [Term], n: Int, found: Size, reach: Fraction) -> Bool {
-  proved require n >= 1
+  claim if result { n >= 1 }
 
-  if n > max_multiplied or found < min_outgrown { return false }
+  if n < 1 or n > max_multiplied or found < min_outgrown { return false }
   if n == 1 { return true }
 
   // Evenly spaced exponents would give at most n terms for each that the base has within that
