@@ -8,6 +8,8 @@ part unreduced
 import big { Integer }
 import ./gcd
 import ./math/ratio { Ratio, in_common_units }
+import ./math/series { Series }
+import ./math/totals { Summand }
 import ./problem { Problem }
 import ./whole { Whole }
 

@@ -7,6 +7,7 @@ import ./fraction { Fraction, ProductSum }
 import ./math/bound { Bound }
 import ./math/ratio { Ratio, in_common_units }
 import ./math/series { Series, regroup }
+import ./math/totals { Summand, total_after_adding, total_of }
 import ./term { Horizon, Term, in_order, split_first, start_of, sum_of }
 
 // What remains of one product: `factor` times each of `terms`. The first of those has `exponent`.
@@ -127,9 +128,8 @@ spec fn Row.next(self) -> Ratio { @exponent.value() }
 
 spec fn Row.value(self) -> Series { @factor.value().times(sum_of(@terms)) }
 
-spec fn total_of(rows: [Row]) -> Series {
-  opaque
-  if rows.is_empty() { Series.zero() } else { rows[0].value().plus(total_of(rows[1..])) }
+Row is Summand {
+  spec fn summand(self) -> Series { @value() }
 }
 
 // The exponent of the next product.
@@ -158,34 +158,5 @@ proof fn start_of_total(rows: [Row], bound: Bound) {
       sum_of(row.terms).start().point(),
     ])
     prove bound.at_most(row.factor.value().times(sum_of(row.terms)).start())
-  }
-}
-
-proof fn total_after_adding(before: [Row], row: Row, after: [Row]) {
-  require is_permutation(after, before + [row])
-  claim total_of(after) == total_of(before).plus(row.value())
-
-  total_ignores_order(after, before + [row])
-  total_without(before + [row], before.size)
-}
-
-proof fn total_without(rows: [Row], at: Int) {
-  require 0 <= at < rows.size
-  claim total_of(rows) == total_of(rows.without(at)).plus(rows[at].value())
-
-  if at > 0 {
-    total_without(rows[1..], at - 1)
-    series.plus_associates(rows[0].value(), total_of(rows[1..].without(at - 1)), rows[at].value())
-  }
-}
-
-proof fn total_ignores_order(a: [Row], b: [Row]) {
-  require is_permutation(a, b)
-  decreases a.size
-  claim total_of(a) == total_of(b)
-
-  if not a.is_empty() and b.find_where(row => identical(row, a[0])) is some(at) {
-    total_without(b, at)
-    total_ignores_order(a.without(0), b.without(at))
   }
 }

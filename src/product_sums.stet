@@ -23,6 +23,7 @@ internal inline fn ProductSum.add(edit self, left: Fraction, right: Fraction) {
   proof in_common_units([@settled.value(), total_of(@deferred), left.value().times(right.value())])
   if is_long(left.bottom) and is_long(right.bottom) {
     @deferred.push(Product { left, right })
+    proof totals.total_after_adding(old @deferred, Product { left, right }, @deferred)
   } else {
     @settled = @settled.add(left.mul(right))
   }
@@ -36,7 +37,7 @@ internal inline fn ProductSum.total(take self) -> Fraction {
   // A quotient's denominators are nearly powers of one number. In this order, each brings just one
   // more factor of that.
   @deferred.sort_by(product => product.bits())
-  proof total_ignores_order(@deferred, old @deferred)
+  proof totals.total_ignores_order(@deferred, old @deferred)
   @settled.add(sum_of_long(@deferred))
 }
 
@@ -105,11 +106,11 @@ fn RunningSum.times(take self, factor: Fraction) -> Fraction {
 
 spec fn Product.value(self) -> Ratio { @left.value().times(@right.value()) }
 
-spec fn total_of(products: [Product]) -> Ratio {
-  opaque
-  last = products.last() else return Ratio.zero()
-  total_of(products[..products.size - 1]).plus(last.value())
+Product is Summand {
+  spec fn summand(self) -> Series { Series.constant(@value()) }
 }
+
+spec fn total_of(products: [Product]) -> Ratio { totals.total_of(products).at(Ratio.zero()) }
 
 proof fn adds_next(products: [Product], at: Int, sum: Ratio, rest: Ratio, bulk: Ratio) {
   require 0 <= at < products.size, rest.times(bulk) == products[at].right.value()
@@ -118,34 +119,7 @@ proof fn adds_next(products: [Product], at: Int, sum: Ratio, rest: Ratio, bulk: 
   spec left = products[at].left.value()
   claim sum.plus(left.times(rest)).times(bulk) == total_of(products[..at + 1])
 
+  totals.total_after_adding(products[..at], products[at], products[..at + 1])
   ratio.times_distributes(bulk, sum, left.times(rest))
   ratio.times_associates(left, rest, bulk)
-}
-
-proof fn total_without(products: [Product], at: Int) {
-  require 0 <= at < products.size
-  claim total_of(products) == total_of(products.without(at)).plus(products[at].value())
-
-  last = products.size - 1
-  if at < last {
-    total_without(products[..last], at)
-    prove identical(products.without(at)[..last - 1], products[..last].without(at))
-    in_common_units([
-      total_of(products[..last].without(at)),
-      products[at].value(),
-      products[last].value(),
-    ])
-  }
-}
-
-proof fn total_ignores_order(a: [Product], b: [Product]) {
-  require is_permutation(a, b)
-  decreases a.size
-  claim total_of(a) == total_of(b)
-
-  if not a.is_empty() and b.find_where(product => identical(product, a[0])) is some(at) {
-    total_without(a, 0)
-    total_without(b, at)
-    total_ignores_order(a.without(0), b.without(at))
-  }
 }
