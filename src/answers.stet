@@ -61,6 +61,25 @@ internal proof fn ordinary_parts_are_right(a: Number, x: Series) {
   coefficients_of_sum(a.known, Ratio.zero())
 }
 
+// What `ordinary_part` and `sign` say, for the calls that branch on them.
+proof fn reads_its_ordinary_part(a: Number) {
+  claim if a.ordinary_part() returns part {
+    not a.is_infinite() and a.end().covers(Ratio.zero()) and a.is_near(0) == (part.p() == 0)
+  }
+
+  claim if a.ordinary_part() fails problem {
+    (problem is :infinite and a.is_infinite())
+      or (problem is :undecided and not a.is_infinite() and not a.end().covers(Ratio.zero()))
+  }
+
+  claim if a.is_infinite() and a.sign() returns sign { (sign is :greater) == not a.is_negative() }
+
+  starts_with_its_first_term(a)
+  ordinary_parts_are_right(a, a.series())
+  signs_are_right(a, a.series())
+  series.order_is_total(a.series(), Series.zero())
+}
+
 internal proof fn extremes_are_exact(a: Number, b: Number, x: Series, y: Series) {
   require a.describes(x), b.describes(y)
 

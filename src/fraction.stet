@@ -85,8 +85,6 @@ proof fn Fraction.is_sum_of(self, a: Fraction, b: Fraction) {
   @has_value(a.value().plus(b.value()), p, q)
 }
 
-internal proof fn Fraction.value_has_parts(self) { claim @value().is_ratio(@p(), @q()) }
-
 proof fn values_keep_order(a: Fraction, b: Fraction) {
   about a.below(b), a.value()
   claim a.below(b) == a.value().below(b.value())

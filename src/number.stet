@@ -30,7 +30,7 @@ import ./problem { Problem }
 import ./product_queue { ProductQueue }
 import ./term {
   Horizon, Multiple, Term, in_order, negate_each, split_first, split_last, start_of, sum_of,
-  times_each,
+  times_each, weight_each,
 }
 
 pub type TermCount = Int where it >= 1

@@ -186,31 +186,3 @@ proof fn Recurrence.finish(self, power: Number, queued: Series) {
   series.start_of_product(@inverse.value(), series.defect(x, a, y))
   prove @lacking(y).start() == y.first_error_as_power(x, @exponent.p(), @exponent.q())
 }
-
-proof fn weight_each(terms: [Term], a: Ratio, weighted: [Term]) {
-  require in_order(terms), weighted.size == terms.size
-  require every i in 0..terms.size {
-    identical(weighted[i].exponent, terms[i].exponent)
-      and weighted[i].coefficient.value()
-        == terms[i].coefficient.value().times(terms[i].exponent.value().times(a))
-  }
-
-  claim in_order(weighted)
-  claim sum_of(weighted) == Series.constant(a).times(sum_of(terms).weighted())
-
-  split_first(terms)
-  split_first(weighted)
-  if not terms.is_empty() {
-    (c, e) = (terms[0].coefficient.value(), terms[0].exponent.value())
-    weight_each(terms[1..], a, weighted[1..])
-    series.weighted_sum(terms[0].value(), sum_of(terms[1..]))
-    series.times_distributes(
-      Series.constant(a),
-      terms[0].value().weighted(),
-      sum_of(terms[1..]).weighted(),
-    )
-    series.weighted_term(c, e)
-    series.product_of_terms(a, Ratio.zero(), e.times(c), e)
-    ratio.times_associates(c, e, a)
-  }
-}

@@ -181,7 +181,7 @@ fn Number.weighted(self) -> Number {
 
   known = varying.map(term => term.weighted())
   proof {
-    weight_all(varying, known)
+    weight_each(varying, Ratio.one(), known)
     ordinary_part_has_no_weight(@known)
   }
 
@@ -197,7 +197,7 @@ fn Number.unweighted(self) -> Number fails Problem {
   proof starts_with_its_first_term(self)
   y = Number { ..self, known: @known.map(term => term.unweighted()) }
   proof {
-    weight_all(y.known, @known)
+    weight_each(y.known, Ratio.one(), @known)
     starts_with_its_first_term(y)
   }
 

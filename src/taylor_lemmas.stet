@@ -281,17 +281,6 @@ proof fn errors_stay_late(y_error: Bound, z_error: Bound, end: Bound, step: Boun
   in_common_units([y_error.point(), z_error.point(), end.point(), step.point(), bound.point()])
 }
 
-proof fn weight_all(terms: [Term], weighted: [Term]) {
-  require weighted.size == terms.size
-  require every i in 0..terms.size { weighted[i].value() == terms[i].value().weighted() }
-  claim sum_of(weighted) == sum_of(terms).weighted()
-
-  if not terms.is_empty() {
-    weight_all(terms[1..], weighted[1..])
-    series.weighted_sum(terms[0].value(), sum_of(terms[1..]))
-  }
-}
-
 proof fn ordinary_part_has_no_weight(terms: [Term]) {
   claim if terms.first() is some(first) and first.exponent.p() == 0 {
     sum_of(terms).weighted() == sum_of(terms[1..]).weighted()
