@@ -1,4 +1,6 @@
 // The laws of the order. This file is only here for its proofs, and users can't import it.
+// src/answers.stet proves that an order or an ordinary part is right whatever the unknown terms
+// are.
 
 import ./src/fraction { Fraction }
 import ./src/number { Number }
@@ -61,69 +63,4 @@ pub proof fn order_is_transitive(a: Number, b: Number, c: Number) {
 
   // Without this the search is long, and an unrelated edit can lose it.
   number.less_chains(a, b, c)
-}
-
-// Whether `truth` is an exact number that `rough` could stand for.
-spec fn could_be(rough: Number, truth: Number) -> Bool {
-  truth.is_exact()
-    and begins_with(truth, rough)
-    and every i in rough.terms().size..truth.terms().size {
-      not rough.knows(truth.terms()[i].exponent)
-    }
-}
-
-pub proof fn unknown_terms_never_change_an_order(
-  a: Number,
-  b: Number,
-  true_a: Number,
-  true_b: Number,
-) {
-  require could_be(a, true_a), could_be(b, true_b)
-
-  // That covers :greater too, since the order is antisymmetric.
-  claim if a.compare(b) is :less { true_a.compare(true_b) is :less }
-
-  prove if a.compare(b) is :less {
-    any at in 0..=a.terms().size { loses_at(a, b, at) }
-  }
-
-  prove every at in 0..=a.terms().size {
-    if loses_at(a, b, at) { loses_at(true_a, true_b, at) }
-  } by {
-    loss_survives(a, b, true_a, true_b, at)
-  }
-}
-
-// Whether `a` has a term at this position that's of a lower exponent than anything left of `b`.
-spec fn leads_at(a: Number, b: Number, at: Int) -> Bool {
-  0 <= at < a.terms().size
-    and b.knows(a.terms()[at].exponent)
-    and (at >= b.terms().size or a.terms()[at].exponent.below(b.terms()[at].exponent))
-}
-
-// Whether the terms at this position are the first that differ, and make `a` the smaller number.
-spec fn loses_at(a: Number, b: Number, at: Int) -> Bool {
-  (mine, theirs) = (a.terms(), b.terms())
-  0 <= at <= min(mine.size, theirs.size)
-    and every i in 0..at { mine[i].matches(theirs[i]) }
-    and ((leads_at(a, b, at) and mine[at].coefficient.p() < 0)
-      or (leads_at(b, a, at) and theirs[at].coefficient.p() > 0)
-      or (at < min(mine.size, theirs.size)
-        and mine[at].exponent.matches(theirs[at].exponent)
-        and mine[at].coefficient.below(theirs[at].coefficient)))
-}
-
-proof fn loss_survives(a: Number, b: Number, true_a: Number, true_b: Number, at: Int) {
-  require could_be(a, true_a), could_be(b, true_b)
-
-  claim if loses_at(a, b, at) { loses_at(true_a, true_b, at) }
-
-  prove if loses_at(a, b, at) { loses_at(true_a, b, at) }
-  prove if loses_at(true_a, b, at) { loses_at(true_a, true_b, at) }
-}
-
-pub proof fn unknown_terms_never_change_an_ordinary_part(rough: Number, truth: Number) {
-  require could_be(rough, truth)
-
-  claim if rough.ordinary_part() returns part { truth.ordinary_part().matches(part) }
 }
