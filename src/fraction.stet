@@ -196,7 +196,8 @@ pub fn Fraction.add(self, other: Fraction) -> Fraction {
   (mine, theirs) = (@bottom.exact_quotient(common), other.bottom.exact_quotient(common))
 
   // The numerators' bulk can't, so it's left out of a long gcd with that factor.
-  bulk = shared_bulk(@top, other.top, common.bit_length())
+  var bulk = Whole.small(1)
+  if is_long(common) { bulk = shared_bulk(@top, other.top, common.bit_length()) }
   (left, right) = (@top.exact_quotient(bulk), other.top.exact_quotient(bulk))
   sum = reduced(left.mul(theirs).add(right.mul(mine)), common)
   Fraction { top: sum.top.mul(bulk), bottom: sum.bottom.mul(mine).mul(theirs) }
