@@ -1,16 +1,16 @@
 // Exponentials, logarithms and trigonometry. This file decides whether a call gives a series, a
-// bound or a refusal, and taylor.stet works out the series.
+// bare O or a refusal, and taylor.stet works out the series.
 
 part of number
 
 // Returns e to the power of an infinitesimal. For a negative, infinitely large number it returns
-// the bound O(ε^n), where n is the count of terms.
+// the bare O(ε^n), where n is the count of terms.
 pub fn Number.exp(self) -> Number fails Problem {
   claim if succeeds { result.comes_from(self) }
   claim if @is_near(0) {
     succeeds and result.is_series_of(:exp, self) and result.ends_by(@end())
   } else if @is_infinite() and @is_negative() {
-    succeeds and result.is_bound(Ratio.whole(@max_terms()))
+    succeeds and result.is_bare_o(Ratio.whole(@max_terms()))
   } else {
     fails problem and problem == @refusal(if_infinite: :no_series)
   }
@@ -26,7 +26,7 @@ pub fn Number.exp(self) -> Number fails Problem {
 }
 
 // Returns the natural logarithm of a number that's infinitely close to 1. For a positive one that's
-// infinitely small or large it returns the bound O(ε^(-1/n)), where n is the count of terms.
+// infinitely small or large it returns the bare O(ε^(-1/n)), where n is the count of terms.
 pub fn Number.ln(self) -> Number fails Problem {
   claim if succeeds { result.comes_from(self) }
   claim if @is_negative() or @is_exactly(Series.zero()) {
@@ -34,7 +34,7 @@ pub fn Number.ln(self) -> Number fails Problem {
   } else if @series() == Series.zero() {
     fails :undecided
   } else if @series().start() != :at(Ratio.zero()) {
-    succeeds and result.is_bound(Ratio.of(-1, @max_terms()))
+    succeeds and result.is_bare_o(Ratio.of(-1, @max_terms()))
   } else if @is_near(1) {
     succeeds and result.is_series_of(:ln, self) and result.ends_by(@end())
   } else {
@@ -55,13 +55,13 @@ pub fn Number.ln(self) -> Number fails Problem {
 }
 
 // Returns the sine of an infinitesimal angle, in radians. If the angle is infinitely large, or its
-// ordinary part is undecided, it returns the bound O(1).
+// ordinary part is undecided, it returns the bare O(1).
 pub fn Number.sin(self) -> Number fails Problem {
   claim if succeeds { result.comes_from(self) }
   claim if @is_near(0) {
     succeeds and result.is_series_of(:sin, self) and result.ends_by(@end())
   } else if @is_infinite() or not @end().covers(Ratio.zero()) {
-    succeeds and result.is_bound(Ratio.zero())
+    succeeds and result.is_bare_o(Ratio.zero())
   } else {
     fails :irrational
   }
@@ -69,13 +69,13 @@ pub fn Number.sin(self) -> Number fails Problem {
   @wave(:sin)
 }
 
-// Returns the cosine, of the same angles and with the same bound as `sin`.
+// Returns the cosine, of the same angles and with the same bare O as `sin`.
 pub fn Number.cos(self) -> Number fails Problem {
   claim if succeeds { result.comes_from(self) }
   claim if @is_near(0) {
     succeeds and result.is_series_of(:cos, self) and result.ends_by(@end().plus(@start()))
   } else if @is_infinite() or not @end().covers(Ratio.zero()) {
-    succeeds and result.is_bound(Ratio.zero())
+    succeeds and result.is_bare_o(Ratio.zero())
   } else {
     fails :irrational
   }

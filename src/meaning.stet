@@ -36,7 +36,7 @@ spec fn Number.is_infinite(self) -> Bool { @series().start().below(:at(Ratio.zer
 spec fn Number.is_negative(self) -> Bool { @series().leading().below(Ratio.zero()) }
 
 // Whether the number is O(ε^exponent), and nothing more is known of it.
-spec fn Number.is_bound(self, exponent: Ratio) -> Bool {
+spec fn Number.is_bare_o(self, exponent: Ratio) -> Bool {
   @series() == Series.zero() and @end() == :at(exponent)
 }
 

@@ -106,7 +106,7 @@ test "no series hides where its argument came from, even at the centre" {
   }) fails :not_ordinary
 }
 
-test "a bound counts as computed from the argument only if it was" {
+test "a bare O counts as computed from the argument only if it was" {
   (call, sign) = each(
     (Elementary.sin, Number(1)),
     (Elementary.cos, Number(1)),

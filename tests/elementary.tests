@@ -76,11 +76,11 @@ test "the logarithm of an infinitely small or large number is bounded by the cou
   expect "{omega.keeping(4).ln()}" == "O(ε^(-1/4))"
 }
 
-test "a bound is never taken for an exact number" {
-  bound = each(omega.sin(), omega.cos(), omega.neg().exp(), epsilon.ln())
-  expect bound.terms().is_empty() and not bound.is_exact()
-  expect bound.sign() == :undecided and bound.compare(bound) == :undecided
-  expect Number(1).div(bound) fails :undecided
+test "a bare O is never taken for an exact number" {
+  bare = each(omega.sin(), omega.cos(), omega.neg().exp(), epsilon.ln())
+  expect bare.terms().is_empty() and not bare.is_exact()
+  expect bare.sign() == :undecided and bare.compare(bare) == :undecided
+  expect Number(1).div(bare) fails :undecided
 }
 
 test "a logarithm that isn't real is refused, whatever else is wrong with it" {

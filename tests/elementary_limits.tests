@@ -16,13 +16,13 @@ test "a limit of e is refused" {
   expect limit(near_zero, x => one.add(x).ln().div(x).exp()) fails :irrational
 }
 
-test "a bound settles a limit that only needs its size" {
+test "a bare O settles a limit that only needs its size" {
   expect "{limit(near_zero, x => x.mul(one.div(x).sin()))}" == "0"
   expect "{limit(above_zero, x => x.mul(x.ln()))}" == "0"
   expect "{limit(above_zero, x => x.mul(x.ln()).exp())}" == "1"
 }
 
-test "a bound can leave a limit undecided, however many terms are kept" {
+test "a bare O can leave a limit undecided, however many terms are kept" {
   max_terms = each(1, 16, 1_000_000)
   expect limit(near_zero, x => one.div(x).sin(), max_terms) fails :undecided
   expect limit(above_zero, x => x.ln(), max_terms) fails :undecided
@@ -30,7 +30,7 @@ test "a bound can leave a limit undecided, however many terms are kept" {
 
 fn power_over_exponential(x: Number) -> Number { x.powi(20).mul(x.neg().exp()) }
 
-test "keeping more terms tightens a bound" {
+test "keeping more terms tightens a bare O" {
   expect limit(:infinity, power_over_exponential) fails :undecided
   expect limit(:infinity, power_over_exponential, max_terms: 20) fails :undecided
   expect limit(:infinity, power_over_exponential, max_terms: 21) == :finite(Fraction(0))
@@ -87,7 +87,7 @@ fn Bounded.true_limit(self, power: Fraction) -> Limit? {
   }
 }
 
-test "a limit that rests on a bound is that of the real function, if it has one" {
+test "a limit that rests on a bare O is that of the real function, if it has one" {
   bounded = each(Bounded.all)
   var given = 0
   for rate in [Fraction(1, 100), Fraction(1), Fraction(100)] {
@@ -110,7 +110,7 @@ test "a limit that rests on a bound is that of the real function, if it has one"
   expect given > 20
 }
 
-// None of these has a limit at infinity, though each would if a bound were a number that cancels
+// None of these has a limit at infinity, though each would if a bare O were a number that cancels
 // with itself, or had a sign.
 fn without_limit(which: Int, x: Number) -> Number fails Problem {
   (sine, cosine) = (x.sin(), x.cos())

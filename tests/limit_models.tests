@@ -39,8 +39,9 @@ fn true_value(formula: Formula, arguments: [Number]) -> Number fails Problem {
   }
 }
 
-// The package's bound on exp is a low power of ε, and this model's steps are far smaller. In truth,
-// the exponential of a negative, infinitely large number is smaller than any power of any step.
+// The package's bare O for exp is a low power of ε, and this model's steps are far smaller. In
+// truth, the exponential of a negative, infinitely large number is smaller than any power of any
+// step.
 fn true_result(call: Elementary, a: Number) -> Number fails Problem {
   if call is :exp and a.terms().first() is some(leading) and leading.exponent.sign() < 0 {
     if leading.coefficient.sign() < 0 { return Number.unknown(Fraction(10).pow(Fraction(100))) }

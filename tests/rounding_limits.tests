@@ -32,7 +32,7 @@ test "rounding an infinitely large number keeps its size" {
   expect "{limit(:infinity, x => call.apply(x.sqrt()).powi(2).div(x), max_terms)}" == "1"
 }
 
-test "rounding a bound keeps its size" {
+test "rounding a bare O keeps its size" {
   call = each(Unary.floor, :ceil)
   expect "{limit(:infinity, x => call.apply(x.sin()).div(x))}" == "0"
   expect "{limit(:infinity, x => call.apply(x.ln()).div(x))}" == "0"
