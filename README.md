@@ -1,59 +1,63 @@
 # infinitesimal
-A Stet package of ordered numbers with infinitely small and infinitely large parts. Use it to break
-ties, state strict bounds and take limits, without choosing a tiny or a huge constant.
-
-A `Number` is a sum of powers of the infinitesimal ε, such as `2ε^-1 + 3 - (1/2)ε^(1/2) + O(ε^4)`.
-Its coefficients and exponents are exact fractions of any size. `O(ε^4)` marks where knowledge ends:
-nothing is known of the terms from ε^4 on. A number with no `O` is exact.
+Programmers reach for 0.000001 or a billion when they mean smaller or larger than any real amount,
+and sooner or later the guess fails. This Stet package has a true infinitesimal, ε, which is above
+zero and below every positive fraction. Use it to break ties, state strict bounds and take limits.
 
 ## Using it
-Add this folder to your project with `stet add DIR local/infinitesimal`.
+Add this folder to your project with `stet add DIR local/infinitesimal`. This program then runs as
+it is, and prints what its comments show.
 
 ```stet
 import local/infinitesimal { Fraction, Number, limit }
 
 fn main() {
-  one = Number(1)
-  epsilon = Number.epsilon()
-  Console.print("{epsilon.compare(Number(1, 1_000_000_000))}")  // less
+  (one, epsilon) = (Number(1), Number.epsilon())
 
+  // Two routes take 25 minutes. A turn costs ε, so turns only count if the times are tied.
+  highway = Number(25).add(Number(3).mul(epsilon))
+  old_town = Number(25).add(Number(14).mul(epsilon))
+  Console.print("{highway.compare(old_town)}")  // less
+  Console.print("{old_town.ordinary_part()}")  // 25
+
+  // The strict bound n < 5 is n <= 5 - ε, so the most that a whole n can be is 4.
+  Console.print("{Number.just_below(Fraction(5)).floor()}")  // 4
+
+  // At x = 0, sin x / x would be zero over zero.
+  Console.print("{limit(:near(Fraction(0)), x => x.sin().div(x))}")  // 1
+
+  // An endless result keeps its leading terms, and records where knowledge ends.
   series = one.keeping(3).div(one.sub(epsilon))
   Console.print("{series}")  // 1 + ε + ε^2 + O(ε^3)
-  Console.print("{series.ordinary_part()}")  // 1
   Console.print("{series.mul(one.sub(epsilon)).compare(one)}")  // undecided
-
-  // At x = 1, (x³ - 1) / (x - 1) would be zero over zero.
-  Console.print("{limit(:near(Fraction(1)), x => x.powi(3).sub(one).div(x.sub(one)))}")  // 3
-
-  // So would sin x / x at x = 0.
-  Console.print("{limit(:near(Fraction(0)), x => x.sin().div(x))}")  // 1
 }
 ```
 
-There's more in demo/main.stet. To build and run it:
-`stet build demo/main.stet -o tmp/demo && tmp/demo`. bench/main.stet times large inputs.
+There's more in demo/main.stet, which `stet run demo/main.stet` runs.
+
+## Numbers
+A `Number` is a sum of powers of ε, such as `2ε^-1 + 3 - (1/2)ε^(1/2) + O(ε^4)`. Its coefficients
+and exponents are exact fractions of any size, and its *ordinary part* is the fraction that it's
+infinitely close to, if there is one.
+
+`O(ε^4)` says that nothing is known of the terms from ε^4 on. A number with no `O` is *exact*. A
+number that's only an `O`, such as O(1), is a *bare O*. Its size is limited, but its sign is
+unknown.
+
+Arithmetic keeps 16 leading terms. To choose another *count*, call `keeping` before you calculate.
+A result inherits the count that an operand chose, or the larger if both did.
 
 | To | Call |
 |-|-|
-| Make a number | `Number(3)`, `Number(1, 3)`, `Number.from_fraction(f)`, `Number.epsilon()`, `Number.omega()` for 1/ε, `Number.term(coefficient, exponent)`, `Number.unknown(exponent)` for O(ε^exponent) |
+| Make a number | `Number(3)`, `Number(1, 3)`, `Number.from_fraction(f)`, `Number.epsilon()`, `Number.omega()` for 1/ε, `Number.term(coefficient, exponent)`, `Number.unknown(exponent)` for a bare O |
 | State a strict bound | `Number.just_above(f)`, `Number.just_below(f)` |
 | Calculate | `add`, `sub`, `neg`, `mul`, `div`, `powi(n)`, `pow(f)`, `sqrt`, `abs`, `min`, `max`, `floor`, `ceil`, `exp`, `ln`, `sin`, `cos`, `tan`, `atan` |
-| Choose how many terms are kept | `keeping(count)`, and `max_terms()` to read it |
-| Compare | `compare` and `sign` return `:less`, `:equal`, `:greater` or `:undecided`. `is_less` returns a Bool, and fails if that's undecided |
+| Choose or read the count | `keeping(count)`, `max_terms()` |
+| Compare | `compare` and `sign` return `:less`, `:equal`, `:greater` or `:undecided`. `is_less` returns a Bool, and fails if that's undecided. `==` doesn't compile, since it couldn't say undecided |
 | Read a number | `ordinary_part()`, `coefficient(exponent)`, `terms()`, `unknown_from()`, `is_exact()`, `"{number}"` |
 | Take a limit | `limit(approach, function, max_terms: 16)`. The approach is `:near(f)`, `:above(f)`, `:below(f)`, `:infinity` or `:negative_infinity`, and the result is `:finite(f)`, `:infinity` or `:negative_infinity` |
 | Work with a `Fraction`, which is each `f` above | `Fraction(1, 3)`, `Fraction.from_integer(big_integer)`, `add`, `sub`, `neg`, `mul`, `div`, `pow`, `abs`, `==`, `compare`, `sign`, `is_zero`, `is_whole`, `numerator`, `denominator`, `to_float` |
 
-- **Arithmetic keeps 16 leading terms,** unless an operand came from `keeping`. Then it keeps that
-  count, or the larger of two. Choose before you calculate, since a dropped term doesn't come back.
-  `min` and `max` return one operand with its own count.
-- **`==` on Numbers doesn't compile,** because it couldn't say undecided. Use `compare`.
-- **A limit's constants have to be ordinary numbers,** as the next section explains.
-- **Exact coefficients can be huge,** as in `Number(2).powi(n)`, so limit an exponent that comes from
-  outside. Time and memory run out long before `:too_large`.
-- **`Number(1, 0)` and `Fraction(1, 0)` panic.** If a denominator could be zero, use `div`.
-
-A call that has neither an exact answer nor a bound fails with a `Problem`:
+A call never guesses. If it has no answer, it fails with a `Problem`.
 
 | Problem | Example |
 |-|-|
@@ -61,92 +65,55 @@ A call that has neither an exact answer nor a bound fails with a `Problem`:
 | `:division_by_zero` | Dividing by an exact 0 |
 | `:infinite` | The ordinary part of 1/ε |
 | `:not_real` | The square root of -ε, or ln 0 |
-| `:irrational` | The square root of 2 + ε, or sin 1 |
+| `:irrational` | The square root of 2 + ε, or sin 1, whose coefficients aren't fractions |
 | `:no_series` | exp(1/ε) or tan(1/ε), which can't be written in powers of ε |
-| `:too_large` | 2 to a power above 2^56 |
+| `:too_large` | 2 to a power beyond ±2^56 |
 | `:sides_differ` | The limit of 1/x near 0 |
 | `:not_ordinary` | The limit of x + ε near 0 |
 
-## Rounding to a whole number
-`floor` gives the greatest whole number that isn't above its argument, and `ceil` the least that isn't
-below it. Infinitely small parts count, so they give the count under a strict bound:
+`exp`, `sin`, `cos`, `tan` and `atan` give a Taylor series if their argument's ordinary part is 0,
+and `ln` does if it's 1. Angles are in radians. Other arguments are refused, except for these, which
+give a bare O. That's enough to find that x × ln x tends to 0 at 0. Here n is the argument's count.
 
-```stet
-// If n < 5, the most that n can be is 4. If n > 5, the least is 6.
-Console.print("{Number.just_below(Fraction(5)).floor()}")  // 4
-Console.print("{Number.just_above(Fraction(5)).ceil()}")  // 6
-```
-
-Neither call fails. The result keeps its argument's count of terms, and is exact except in two cases:
-- **The known terms don't settle it.** The floor of 5 + O(ε) could be 4 or 5, so it's the bound O(1).
-  Keeping more terms may help. Test `is_exact()` before you use a result as a count.
-- **The argument is infinitely large.** Its infinitely large terms stay, and nothing is known beyond
-  them, so the floor of 1/ε is `ε^-1 + O(1)`. That gives x × floor(1/x) the limit 1 near 0, and leaves
-  x - floor(x) undecided at infinity, where it has no limit.
-
-## Exponentials, logarithms and trigonometry
-Angles are in radians. Each of `exp`, `ln`, `sin`, `cos`, `tan` and `atan` has a *centre*, which is 1
-for `ln` and 0 for the others. If the argument's ordinary part is the centre, the result is the Taylor
-series, with as many terms as the argument keeps. It's exact only at the centre itself.
-
-```stet
-Console.print("{Number.epsilon().keeping(3).sin()}")  // ε - (1/6)ε^3 + (1/120)ε^5 + O(ε^7)
-```
-
-Any other ordinary part is refused, as is `atan` of an infinitely large number, since the result
-would need a coefficient such as e or π/2. These have no series, but their size is enough for many
-limits. Each gives a *bound*, which is a number with no known terms, so its sign is undecided. Here n
-is the argument's count of terms.
-
-| Call | Argument | Bound |
+| Call | Argument | Result |
 |-|-|-|
 | `sin`, `cos` | Infinitely large, or with an ordinary part that's undecided | O(1) |
 | `exp` | Negative and infinitely large | O(ε^n) |
 | `ln` | Positive, and infinitely small or infinitely large | O(ε^(-1/n)) |
 
-```stet
-Console.print("{limit(:above(Fraction(0)), x => x.mul(x.ln()))}")  // 0
-Console.print("{limit(:infinity, x => x.mul(x.neg().exp()))}")  // 0
-```
+## What may surprise you
+- **`min` and `max` can lose a count that you chose,** since they return one operand with its own
+  count. If ε keeps 40 terms, min(ε, 1)/(1 - ε) has 40, but max(ε, 1)/(1 - ε) has only 16.
+- **Equal values can compare as undecided.** (2 + ε)/(3 + ε) is undecided against (4 + 2ε)/(6 + 2ε),
+  since both are cut off. Multiply across instead, and they compare equal.
+- **A floor or a ceiling isn't always exact,** so test `is_exact()` before you use one. The floor of
+  5 + O(ε) could be 4 or 5, so it's O(1). The floor of 1/ε is `ε^-1 + O(1)`.
+- **A power's size has no cap.** `Number(2).powi(n)` runs out of time or memory long before it's
+  `:too_large`, so limit an exponent that comes from outside.
+- **`Number(1, 0)` and `Fraction(1, 0)` panic.** If a denominator could be zero, use `div`.
 
-- **A bound can leave a limit undecided, however many terms are kept.** That happens to ln x at 0,
-  though it tends to -∞. Other limits only need a tighter bound: x²⁰ × exp(-x) at infinity takes a
-  `max_terms` of 21.
-- **Write x/eˣ at infinity as x × exp(-x),** since eˣ itself fails with `:no_series` there.
+Limits have surprises of their own:
+- **A function that takes `:undecided` for "no" can get a wrong limit.** At infinity, "1 if
+  `compare` finds 0 less than exp(-x), else 0" is given the limit 0, though it's always 1. With
+  `is_less`, it fails as `:undecided` instead.
+- **A function's constants have to be *ordinary*,** which means exactly a fraction. `limit` moves
+  its argument by ε, and an ε in a constant would move with it. It fails with `:not_ordinary` if the
+  function returns a constant that isn't ordinary, or a value in which one met the argument.
+- **An outer limit's argument is a constant to an inner one,** so a second derivative is refused as
+  a limit of limits. Take the one limit of (f(x + h) - 2f(x) + f(x - h))/h² near h = 0.
+- **Only a function that just calculates is sure of a right limit.** One that reads a number's
+  parts, as `ordinary_part` does, can get a wrong one with no warning. So can one that branches on a
+  constant that isn't ordinary, or catches a failure that such a constant caused.
+- **A bare O can leave a limit undecided.** At infinity, x²⁰ × exp(-x) needs a `max_terms` of 21,
+  and no count settles ln x at 0. Write x/eˣ as x × exp(-x), since eˣ itself is refused at infinity.
+- **The function is called twice on each side.** Don't save a number that came from its argument for
+  a later call, since that may be refused.
 
-## A limit's constants
-`limit` moves its argument by ε, so a constant that held an ε would move along with it.
-- A *constant* is any number that wasn't computed from that limit's own argument. So the argument of
-  an enclosing limit, at any depth, is a constant to the inner one.
-- It's *ordinary* if it's exact and has no term but that in ε^0, as (3 + ε) - ε is.
-- A limit fails with `:not_ordinary` if its function returns a constant that isn't ordinary, or if
-  its value comes from *mixing*. That's any call under Calculate in which such a constant met the
-  argument, or a number computed from it. It counts even if the terms then cancel, and what came from
-  mixing in an enclosing limit is never ordinary.
-
-So a second derivative is refused as a limit of limits. Take it with one, as the limit near h = 0 of
-(f(x + h) - 2f(x) + f(x - h)) / h². That's the second derivative wherever f has one. For x² at 3:
-
-```stet
-x = Number(3)
-second = limit(:near(Fraction(0)), h => {
-  x.add(h).powi(2).sub(x.powi(2).mul(Number(2))).add(x.sub(h).powi(2)).div(h.powi(2))
-})
-
-Console.print("{second}")  // 2
-```
-
-**A function can still mislead `limit`,** with no warning, by reading a number's parts, as
-`ordinary_part` does, or by choosing a branch from a comparison with a constant that isn't ordinary.
-Catching a failure that such a constant caused is a branch of that kind. So is taking `:undecided`
-for "no", whatever the constants are.
-
-`limit` calls its function twice on each side, so each level of nesting doubles the work. Don't save
-a number that came from the argument for a later call, as a cache would, since that may be refused.
+NOTES.md has the finer rules, such as which refusal comes first.
 
 ## How long it takes
-Exact coefficients grow long, and time grows a little faster than their length. These times are for a
-built program, on one core.
+Exact coefficients grow long, and time grows with them. **`tan` takes about 3 s for 400 terms, and
+40 s for 800.** All these times are for a built program on one core. bench/main.stet times more.
 
 | Calculation | Time |
 |-|-|
@@ -158,119 +125,60 @@ built program, on one core.
 | Multiplying by just above 1.0001, 7,300 times | 3 s, and 12 s for twice as many |
 | The limit of a loan's payment, r/(1 - (1 + r)^-10950), near 1/7300 | 3.5 s, and 8 s for twice as many days |
 
-A rate with more digits makes every coefficient longer. At 537/3650000 a day, the last two take about
-twice as long. Two kinds of calculation have a far quicker route:
-- **A loop at a strict bound.** One `powi` takes a moment. That matters most if each pass also adds
-  something, such as a deposit: five years of days then take 4 s, and ten take 30 s. For n deposits
-  of d at the rate x, write d × (xⁿ - 1)/(x - 1).
-- **A limit with long coefficients.** It works out all 16 terms, since its function may compare them.
-  Dividing that loan's payment by 1 + r, inside the limit, makes it take 12 s. With `max_terms: 2` it
-  takes 0.3 s. If the function only calculates, fewer terms can get it refused, but never answered
-  wrongly.
+A rate with more digits, such as 537/3650000, doubles the last two. Each has a far quicker route:
+- **Use one `powi` in place of a loop.** A loop that also adds a deposit takes 30 s for ten years of
+  days. For n deposits of d at the rate x, write d × (xⁿ - 1)/(x - 1).
+- **Give a limit fewer terms.** The loan's payment over 1 + r takes 12 s, but 0.3 s with `max_terms:
+  2`. If the function only calculates, that can get it refused, but never answered wrongly.
 
 ## What's proved
-These hold for every call that returns. A *true value* of a number is one that it could stand for:
-its known terms, plus any finite sum of terms from its `O` on. So 1 + 7ε^2 is a true value of
-`1 + O(ε^2)`. The proofs speak only of such finite sums. That a bound or a limit is right for the
-real function, such as sin(1/x), is only tested.
+These hold for every call that returns, whatever finite sum of terms each `O` stands for. Results
+are judged against the definitions in src/math/, which share no code with the package.
 
-**Arithmetic** (src/exactness.stet, src/sharpness.stet, and the claims on each operation)
-- Every term reported is exact, and none is missing before the point where knowledge ends, for every
-  true value of the operands. That covers `add`, `sub`, `neg`, `mul`, `div`, `pow`, `powi`, `sqrt`,
-  `keeping`, `abs`, `min` and `max`. A quotient or a power may have no end, so it's judged by
-  multiplying back: a quotient's terms times the divisor give the dividend, and the qth power of
-  x^(p/q) gives x^p, as far as those terms could show. An even root is the positive one.
-- A sum, difference, product, quotient or power ends its knowledge where its operands' unknown terms
-  could first reach it. If it runs out of room before that, it has all the terms that it may keep,
-  and its knowledge ends at the first that it drops.
-- A sum, product or quotient with fewer terms than it may keep knows as much as any right answer
-  could. So does a power of a number that has a known term. This takes two operands' unknown terms to
-  be unrelated, even in x/x.
-- Those results, and a negation, have the count of terms that an operand chose, or the larger of two.
-- A division is refused exactly when the divisor has no known term.
-- A number that has a known term can be raised to any whole exponent up to ±2^56. Any other power of
-  it is refused only if that of its first coefficient is. That a fraction's root is found whenever it
-  has one is only tested.
-- A number's terms are in order, not zero, before the point where knowledge ends, and no more than
-  its count.
+- **Arithmetic is exact.** Every term that's shown is right, and none is missing before knowledge
+  ends. That covers `add`, `sub`, `neg`, `mul`, `div`, `pow`, `powi`, `sqrt`, `abs`, `min`, `max`
+  and `keeping`. A quotient or a power may have no end, so it's judged by multiplying back.
+  Fractions are added, subtracted, multiplied, divided, raised and compared exactly.
+- **Knowledge doesn't end early.** A sum, a product or a quotient has all the terms that it may
+  keep, or knows as much as any right answer could. So does a power, if its base has a known term.
+  This takes two operands' unknown terms to be unrelated, even in x/x.
+- **Counts are inherited** by every call under Calculate, other than `min` and `max`.
+- **Refusals are limited.** A division is refused just when the divisor has no known term. A power
+  of a number with a known term is refused only if that of its first coefficient is, and never for a
+  whole exponent up to ±2^56.
+- **The order is right.** ε is above zero and below every positive fraction. An answer of less,
+  equal or greater is true, and so is an ordinary part or a coefficient. A comparison says equal
+  just of exact numbers with the same terms, and undecided just when all the known terms cancel and
+  either number isn't exact. The order is transitive and antisymmetric, and is the usual one on
+  fractions.
+- **The Taylor series are right.** An argument whose ordinary part is 0, or 1 for `ln`, is never
+  refused. The result agrees with any series that has the function's value there and obeys its
+  differential equation, and `tan` agrees with the sine over the cosine. It has all the terms that
+  it may keep, or is known at least as far as its argument. Any other argument gets the bare O in
+  the table above, or the refusal that NOTES.md lists.
+- **Rounding is right.** An exact floor is a whole number that isn't above its argument, an exact
+  ceiling isn't below it, and neither is as much as 1 away. They're exact just when NOTES.md says,
+  and otherwise show only the argument's infinitely large terms. The ceiling of x is -floor(-x).
+- **Strict bounds are exact.** `just_above(f)` is f + ε, and `just_below(f)` is f - ε.
+- **Three steps of `limit` are right.** It picks the arguments f + ε, f - ε or ±1/ε. It reads the
+  right limit from the function's value, if it reads any. And each calculation records whether its
+  result came from the argument, and whether that met a constant that isn't ordinary.
 
-**Exponentials, logarithms and trigonometry** (the claims in src/elementary.stet)
-- An argument whose ordinary part is the centre is never refused. Every term of the result is the true
-  one, and none is missing before knowledge ends, for every true value of the argument. These series
-  have no end, so each is judged against any series that has the right value at the centre and obeys
-  the function's differential equation. The tangent is judged as the sine over the cosine.
-- The result's knowledge ends where the argument's does. For `cos` it goes further, by the exponent at
-  which the argument starts. It ends sooner only if the result has all the terms that it may keep.
-- Every other argument gets the bound in the table above, or the refusal that NOTES.md lists. Every
-  result has its argument's count of terms.
-
-**Rounding** (src/rounding.stet and src/rounding_lemmas.stet)
-- A floor or a ceiling is an exact whole number, unless its argument is infinitely large, has an
-  undecided ordinary part, or is just a whole number plus an `O`, as 5 + O(ε) is.
-- An exact floor isn't above any true value of the argument, and an exact ceiling isn't below one.
-  Neither is as much as 1 away.
-- Any other result has just the argument's known, infinitely large terms, and its knowledge ends at
-  ε^0, or where the argument's does if that's sooner. Those terms are right, since moving a value by
-  less than 1 can't change them.
-- No comparison finds a floor above its argument, or a ceiling below it.
-- The ceiling of x has the terms of -floor(-x), and its knowledge ends in the same place. Both calls
-  keep their argument's count of terms.
-
-**Order and ordinary parts** (proved.stet and src/answers.stet)
-- ε is above zero and below every positive fraction, and 1/ε is above every fraction.
-- An answer of less, equal or greater is right for all true values, where the largest term in which
-  two values differ decides. So is a coefficient, an ordinary part, or a refusal as `:infinite`.
-- A comparison says equal exactly when both numbers are exact and have the same terms. It says
-  undecided exactly when all the known terms cancel and either number isn't exact.
-- The order is transitive and antisymmetric, and on fractions it's the usual one.
-
-**Strict bounds and limits** (src/sums.stet, src/limits.stet and src/origin.stet)
-- `just_above(f)` is exactly f + ε, and `just_below(f)` is f - ε.
-- Three steps of `limit` are proved. That it puts them together rightly for your function is only
-  tested.
-  1. The arguments that it picks are f + ε from above, f - ε from below, and ±1/ε at the infinities.
-  2. The limit that it reads from the function's result is right for every true value of that result.
-     The reading is undecided only if the result has no known term, and may be more than infinitesimal.
-  3. Every call under Calculate, and `keeping`, records whether its result came from the argument. It
-     records mixing exactly when such a number meets a constant that isn't ordinary, or an operand
-     came from mixing.
-
-**Fractions** are added, subtracted, multiplied, divided and compared exactly, and a power that's
-given is exact.
-
-The definitions that results are judged against are in src/math/. They share no code with the
-package, and aren't compiled.
-
-## What's checked on every call
-A call would panic, and not answer wrongly, if a result's terms arrived out of order, if the queue of
-products were read when it's empty, or if reducing a fraction left a remainder. The proofs rest on
-those checks. A root of a fraction is found by an unproved search, and raised back before it's
-accepted.
+The proofs rest on a few rules that are checked on every call, such as that terms arrive in order
+and that reducing a fraction leaves no remainder. If one were broken, the call would panic. A
+fraction's root is found by an unproved search, and raised back before it's accepted.
 
 ## What's only tested
-- That a call ends, and doesn't panic. Tests run the arithmetic on generated numbers, beside a slow
-  model (tests/model.tests), and test/large.stet tries long series and huge coefficients.
-  test/timed/ limits the time that long fractions, their floors, roots of high degree and 200
-  terms of each Taylor series take. It does so too for the calculations in the table of times, and
-  for drawn ones like them.
-- That the series of `exp`, `ln`, `sin`, `cos`, `tan` and `atan` have the textbook coefficients, that a
-  full one ends just at the first term that it drops, and that it's exact only at the centre.
-  tests/taylor_model.tests adds up each Taylor series power by power.
-- That a bound holds of the real function, and that a limit which rests on one is right.
-  tests/elementary_limits.tests judges those limits by what calculus says.
-- That the limit of a step function is that of the real function, and that one which never settles is
-  given none (tests/rounding_limits.tests).
-- That a root of a fraction is found whenever there is one, and the reason given when a power is
-  refused.
+- That `limit` puts its steps together rightly, is that of the real function, and is refused just
+  when it should be. The tests try 20,000 random formulas, with limits up to four deep.
+- That a bare O holds of the real function, such as sin(1/x), and that a function which never
+  settles is given no limit.
+- That the Taylor series have the textbook coefficients, end just at the first term that they drop,
+  and are exact only at 0, or at 1 for `ln`.
+- That a fraction's root is found whenever it has one, and the reason given when a power is refused.
 - That fractions are in lowest terms. Their `==` relies on that, and so does telling an even root
-  from an odd one, or one side's limit from the other's. The gcd of long numbers is tested against
-  big's (src/gcd.tests), and long coefficients against the slow model (tests/long_coefficients.tests).
-- `limit` as a whole: that it gives an answer when it should, passes `max_terms` on, makes both sides
-  agree and gives no answer from mixing. The last three are proved only for the functions that this
-  package's own programs give it.
-- That a limit is right if its function only calculates and takes limits, and that it fails with
-  `:not_ordinary` just when the rule says, which includes telling its own argument from an enclosing
-  one. tests/limit_models.tests tries both on 20,000 random formulas, with limits up to four deep.
-- That the count is 16 if nobody chose, and which count `abs`, `min` and `max` return.
-- That `==` and `<=` on Numbers don't compile in a user's project (test/misuse.sh).
-- Printing, and `to_float`.
+  from an odd one, or one side's limit from the other's.
+- That a call ends and doesn't panic. test/timed/ also limits the time that the calculations in the
+  table take, and others like them, and 200 terms of each Taylor series.
+- That the count is 16 if nobody chose, and which count `min` and `max` return.
+- That `==` and `<=` on Numbers don't compile, and that printing and `to_float` are right.

@@ -1,6 +1,5 @@
 // The laws of the order. This file is only here for its proofs, and users can't import it.
-// src/answers.stet proves that an order or an ordinary part is right whatever the unknown terms
-// are.
+// src/answers.stet proves that an order or an ordinary part is right for every true value.
 
 import ./src/fraction { Fraction }
 import ./src/number { Number }
