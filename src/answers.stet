@@ -33,7 +33,6 @@ internal proof fn signs_are_right(a: Number, x: Series) {
     }
   }
 
-  starts_with_its_first_term(a)
   if Number(0) returns zero { comparisons_are_right(a, zero, x, Series.zero()) }
 }
 
@@ -74,7 +73,6 @@ proof fn reads_its_ordinary_part(a: Number) {
 
   claim if a.is_infinite() and a.sign() returns sign { (sign is :greater) == not a.is_negative() }
 
-  starts_with_its_first_term(a)
   ordinary_parts_are_right(a, a.series())
   signs_are_right(a, a.series())
   series.order_is_total(a.series(), Series.zero())

@@ -220,7 +220,6 @@ proof fn products_agree(a: Number, b: Number, x: Series, y: Series) {
     .agrees_with(x.times(y), a.end().plus(b.start()).nearer(b.end().plus(a.start())))
 
   (first, second) = (known_b.times(known_a.minus(x)), x.times(known_b.minus(y)))
-  true_value_starts_late(a, x)
   series.product_starts_after(known_b, b.start(), known_a.minus(x), a.end())
   series.product_starts_after(x, a.start(), known_b.minus(y), b.end())
   prove known_a.times(known_b).minus(x.times(y)) == first.plus(second) by {

@@ -26,7 +26,6 @@ pub fn Fraction.pow(self, exponent: Fraction) -> Fraction fails Problem {
 
   // The parts have no common factor, so neither do their powers.
   count = exponent.numerator().abs()
-  proof ratio.powers_keep_sign(bottom.value(), count.value())
   raised = Fraction {
     top: Whole.from_integer(whole_power(top, count)),
     bottom: Whole.from_integer(whole_power(bottom, count)),

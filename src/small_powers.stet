@@ -47,11 +47,12 @@ fn Number.product_of_copies(self, n: Int) -> Number {
   proved require n >= 1 and not @known.is_empty()
   claim result.describes(@series().power(n)) and result.end().at_most(@limit_of_power(n))
 
-  prove @series().power(1) == @series()
   var power = self
   for done in 1..n {
     // Each lower power is right, though the terms that it dropped may end its knowledge early.
     invariant power.describes(@series().power(done))
+
+    // It never claims to know more than the base allows.
     invariant power.end().at_most(@limit_of_power(done))
 
     // The shorter operand goes first, since the queue has a row for each of its terms.

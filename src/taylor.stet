@@ -55,7 +55,6 @@ fn Number.curve_series(self, curve: Curve) -> Number fails Problem {
   }
 
   loop {
-    invariant y.comes_from(self)
     invariant y.has_kept(found.y, curve, self)
     invariant found.is_queued(curve, x, dy.total(), dz.total())
 

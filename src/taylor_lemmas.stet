@@ -215,6 +215,8 @@ proof fn Found.finishes(self, curve: Curve, a: Number, y: Number, dy: Series, dz
     // Neither queue has a term left before the bound, so both equations hold that far.
     prove @obeys(curve, a.series(), bound) by {
       queue_is_empty(@y, a.series(), @z, bound)
+
+      // The slope's equation holds for the same reason.
       queue_is_empty(@z, a.series(), curve.bent(@y), bound)
     }
 

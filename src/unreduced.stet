@@ -14,7 +14,7 @@ spec fn Unreduced.q(self) -> Int { @bottom.value() }
 spec fn Unreduced.value(self) -> Ratio { Ratio.of(@p(), @q()) }
 
 fn Unreduced.new() -> Unreduced {
-  claim result.value() == Ratio.zero() by { result.has_value(Ratio.zero(), 0, 1) }
+  claim result.value() == Ratio.zero()
 
   Unreduced { top: :small(0), bottom: :small(1), factors: [] }
 }
@@ -43,7 +43,6 @@ fn Unreduced.scale(edit self, factor: Fraction) {
   spec before = (old self).value()
 
   claim @value() == before.times(factor.value()) by {
-    parts_of_values(factor, factor)
     ratio.operations_by_parts(
       before,
       (old self).p(),
@@ -72,9 +71,7 @@ fn Unreduced.note_factor(edit self, take factor: Whole) {
 }
 
 fn Unreduced.reduce(take self) -> Fraction {
-  claim result.value() == (old self).value() by {
-    result.has_value((old self).value(), result.p(), result.q())
-  }
+  claim result.value() == (old self).value()
 
   for factor in copy @factors { @cancel_primes_of(factor) }
 
@@ -101,6 +98,5 @@ proof fn Unreduced.has_value(self, value: Ratio, p: Int, q: Int) {
   require q != 0, @p() * q == p * @q(), value.is_ratio(p, q)
   claim @value() == value
 
-  ratio.same_ratio(@value(), @p(), @q(), p, q)
   ratio.equal_by_parts(@value(), value, p, q)
 }

@@ -68,7 +68,6 @@ pub proof fn just_under_mirrors(low: Series, high: Series) {
 
   // Both comparisons are of the same differences after the negation.
   one = Series.one()
-  regroup(low.neg().minus(high.neg()), high.minus(low), [low, high])
   regroup(low.neg().minus(high.neg().plus(one)), high.minus(low.plus(one)), [low, high, one])
   prove low.neg().minus(high.neg().plus(one)) == high.minus(low.plus(one))
 }
