@@ -128,8 +128,8 @@ Exact coefficients grow long, and time grows with them. **`tan` takes about 3 s 
 A rate with more digits, such as 537/3650000, doubles the last two. Each has a far quicker route:
 - **Use one `powi` in place of a loop.** A loop that also adds a deposit takes 30 s for ten years of
   days. For n deposits of d at the rate x, write d × (xⁿ - 1)/(x - 1).
-- **Give a limit fewer terms.** The loan's payment over 1 + r takes 12 s, but 0.3 s with `max_terms:
-  2`. If the function only calculates, that can get it refused, but never answered wrongly.
+- **Give a limit a lower `max_terms`.** The loan's payment over 1 + r takes 12 s, but 0.3 s with two
+  terms. If the function only calculates, fewer terms can get it refused, but never a wrong answer.
 
 ## What's proved
 These hold for every call that returns, whatever finite sum of terms each `O` stands for. Results
